@@ -1,0 +1,41 @@
+fn swivel(rest: Int, limit: Int) -> Swivel {
+  Swivel { rest: bearing(rest * degree), limit: limit * degree }
+}
+
+fn aim_degrees(mirror: Swivel, source: Int, target: Int) -> F64? {
+  mirror.aim(bearing(source * degree), bearing(target * degree)).map(turn => in_degrees(turn))
+}
+
+test "a mirror faces halfway between the source and the target" {
+  expect aim_degrees(swivel(0, 60), 90, 0) == 45.0
+  expect aim_degrees(swivel(0, 60), 30, -70) == -20.0
+  expect aim_degrees(swivel(180, 60), 120, -100) == 10.0
+}
+
+test "a mirror turns as far as its limit, and no further" {
+  expect aim_degrees(swivel(0, 45), 90, 0) == 45.0
+  expect aim_degrees(swivel(0, 44), 90, 0) is none
+  expect aim_degrees(swivel(45, 0), 90, 0) == 0.0
+}
+
+test "a mirror whose back is at the right angle doesn't reflect" {
+  expect aim_degrees(swivel(225, 30), 90, 0) is none
+}
+
+test "a mirror can't send light straight on" { expect aim_degrees(swivel(0, 180), 90, -90) is none }
+
+test "the aimed mirror reflects the source's ray at the target" (
+  mirror: Swivel,
+  source: Bearing,
+  target: Bearing,
+) {
+  turn = mirror.aim(source, target) else return
+  normal = direction(mirror.rest + turn)
+  ray = -direction(source)
+  expect ray.dot(normal) < 0.0
+  expect (ray - normal * (2.0 * ray.dot(normal)) - direction(target)).length() < 1e-7
+}
+
+test "a direction has the bearing that it was made from" (angle: Bearing) {
+  expect bearing_of(direction(angle)) == angle
+}
