@@ -19,6 +19,18 @@ pub fn Point.nearest(place: Vec2<F64>) -> Point {
 
 pub fn Point.vector(self) -> Vec2<F64> { vec2(F64(@x), F64(@y)) }
 
+pub fn left_of(heading: Vec2<F64>) -> Vec2<F64> { vec2(-heading.y, heading.x) }
+
+pub fn Segment.vector(self) -> Vec2<F64> { @to.vector() - @from.vector() }
+pub fn Segment.length(self) -> F64 { @vector().length() }
+pub fn Segment.middle(self) -> Vec2<F64> { (@from.vector() + @to.vector()) / 2.0 }
+
+pub fn Segment.distance(self, place: Vec2<F64>) -> F64 {
+  offset = place - @from.vector()
+  share = (offset.dot(@vector()) / @vector().length_squared()).clamp(0.0, 1.0)
+  (offset - @vector() * share).length()
+}
+
 // A direction to measure along. It needn't have unit length.
 type Span = Int where -200_000_000 <= it <= 200_000_000
 data Axis { x: Span, y: Span }

@@ -1,0 +1,141 @@
+// The architect's cross-section: how it's read, and what's refused as impossible to build.
+import json { Json }
+import vectors { Vec2, vec2 }
+import ./angles { Swivel }
+import ./outlines { Outline }
+import ./plane { Point, Segment }
+import ./sun { SunPath }
+
+// The file, in metres and degrees.
+type Metres = F64 where -10_000.0 <= it <= 10_000.0, "must be within 10,000 metres of 0"
+type Place = [Metres; 2]
+type Width = F64 where 0.01 <= it <= 10_000.0, "must be 0.01 to 10,000 metres"
+type Facing = F64 where -360.0 <= it <= 360.0, "must be -360 to 360 degrees"
+type Swing = F64 where 0.0 <= it <= 180.0, "must be 0 to 180 degrees"
+type Share = F64 where 0.0 < it <= 1.0, "must be above 0, and at most 1"
+
+type Name = Text
+  where not it.is_blank(), "can't be blank",
+    not it.chars.any(c => c.is_unsafe_to_print()), "can't have control characters"
+
+data BuildingEntry is Json { name: Name, outline: List<Place> }
+
+data MirrorEntry is Json {
+  name: Name,
+  at: Place,
+  width: Width,
+  faces: Facing,
+  swivel: Swing,
+  reflectivity: Share = 0.9,
+}
+
+data SceneFile is Json {
+  title: Name = "Sunlight into the basement",
+  buildings: List<BuildingEntry>,
+  room: List<Place>,
+  window: [Place; 2],
+  mirrors: List<MirrorEntry>,
+  sun: SunPath,
+}
+
+pub data Building { name: Text, outline: Outline }
+
+// A flat mirror that turns about its middle. `radius` is half its width, in millimetres.
+pub data Mirror { name: Text, pivot: Point, radius: F64, swivel: Swivel, reflectivity: F64 }
+
+// The optics rely on what `read` checks: every mirror is outdoors, and can turn full circle without
+// passing through a wall, the window or another mirror's circle.
+pub type Scene {
+  pub readonly title: Text,
+  pub readonly buildings: List<Building>,
+  pub readonly room: Outline,
+  pub readonly window: Segment,       // The room is on its left.
+  pub readonly walls: List<Segment>,  // These include the room's.
+  pub readonly mirrors: List<Mirror>,
+  pub readonly sun: SunPath,
+}
+
+pub data Invalid { message: Text }
+
+pub fn read(source: [u8]) -> Scene {
+  file = json.decode_strict<SceneFile>(source) catch e { fail Invalid { message: "{e}" } }
+  room = outline_of("the room", file.room)
+  if not outlines.is_simple(room) {
+    fail Invalid { message: "the room's outline is flat, or crosses itself" }
+  }
+
+  opening = Segment { from: point_of(file.window[0]), to: point_of(file.window[1]) }
+  window = outlines.orient_opening(room, opening)
+    else fail Invalid { message: "the window must be a stretch of one side of the room" }
+
+  var buildings = List<Building>(), walls = outlines.walls(room, window)
+  for entry in file.buildings {
+    outline = outline_of(entry.name, entry.outline)
+    walls.append(outlines.walls(outline, window))
+    buildings.push(Building { name: entry.name, outline })
+  }
+
+  mirrors = file.mirrors.map(entry => mirror_of(entry))
+  scene = Scene { title: file.title, buildings, room, window, walls, mirrors, sun: file.sun }
+  scene.check_window()
+  for index in 0..scene.mirrors.size { scene.check_mirror(index) }
+  scene
+}
+
+fn point_of(place: Place) -> Point { Point.nearest(vec2(place[0], place[1]) * 1000.0) }
+
+fn outline_of(name: Str, places: [Place]) -> Outline {
+  outlines.from_corners(places.map(place => point_of(place)))
+    else fail Invalid { message: "{name} needs at least three corners" }
+}
+
+fn mirror_of(entry: MirrorEntry) -> Mirror {
+  Mirror {
+    name: entry.name,
+    pivot: point_of(entry.at),
+    radius: (entry.width * 1000.0).round() / 2.0,
+    swivel: Swivel {
+      rest: angles.bearing(angles.from_degrees(entry.faces)),
+      limit: angles.from_degrees(entry.swivel),
+    },
+    reflectivity: entry.reflectivity,
+  }
+}
+
+// Returns the unit vector that points squarely in through the window.
+pub fn Scene.inward(self) -> Vec2<F64> { plane.left_of(@window.vector()) / @window.length() }
+
+fn Scene.check_window(self) {
+  just_outside = @window.middle() - @inward()
+  if @buildings.first_where(each => outlines.contains(each.outline, just_outside)) is some(solid) {
+    fail Invalid { message: "the window opens into {solid.name}: draw the room out to its face" }
+  }
+}
+
+fn Scene.check_mirror(self, index: Size) {
+  mirror = @mirrors[index]
+  pivot = mirror.pivot.vector()
+  if outlines.contains(@room, pivot) {
+    fail Invalid { message: "mirror {mirror.name} is inside the room" }
+  }
+
+  if @buildings.first_where(each => outlines.contains(each.outline, pivot)) is some(solid) {
+    fail Invalid { message: "mirror {mirror.name} is inside {solid.name}" }
+  }
+
+  // Without the allowance, float error could refuse a mirror that just fits.
+  reach = mirror.radius - 0.001
+  if @window.distance(pivot) < reach or @walls.any(wall => wall.distance(pivot) < reach) {
+    fail Invalid { message: "mirror {mirror.name} must be half its width from every wall" }
+  }
+
+  for other in @mirrors[..index] {
+    if other.name == mirror.name {
+      fail Invalid { message: "two mirrors are named {other.name}" }
+    }
+
+    if (other.pivot.vector() - pivot).length() < reach + other.radius {
+      fail Invalid { message: "mirrors {other.name} and {mirror.name} are too close to swing" }
+    }
+  }
+}

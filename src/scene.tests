@@ -1,0 +1,52 @@
+import ./samples { box, mirror, yard, yard_json }
+
+fn refusal(source: Str) -> Text {
+  _ = read(source) catch e { return e.message }
+  "accepted"
+}
+
+test "a scene is read into millimetres, with the window cut from both outlines" {
+  scene = yard([mirror("a", -3.0004, 2.0, faces: 270, swivel: 30)])
+  expect scene.mirrors[0].pivot == Point { x: -3000, y: 2000 }
+  expect scene.mirrors[0].swivel == Swivel { rest: -90_000_000, limit: 30_000_000 }
+  expect scene.inward() == vec2(1.0, 0.0)
+  expect scene.walls.size == 10
+  expect scene.walls.all(wall => wall.distance(scene.window.middle()) >= 500.0)
+}
+
+test "a mirror needs open air to swing in" {
+  expect refusal(yard_json([mirror("a", 3.0, 2.0)])) == "mirror a is inside the room"
+  expect refusal(yard_json([mirror("a", 3.0, 6.0)])) == "mirror a is inside block"
+  expect refusal(yard_json([mirror("a", -0.2, each(2.0, 6.0), width: 0.5)]))
+    == "mirror a must be half its width from every wall"
+  expect refusal(yard_json([mirror("a", -3.0, 2.0), mirror("b", -3.0, 2.9)]))
+    == "mirrors a and b are too close to swing"
+  expect refusal(yard_json([mirror("a", -0.5, 5.0), mirror("b", -0.5, 6.0)])) == "accepted"
+}
+
+test "mirrors need different names" {
+  expect refusal(yard_json([mirror("a", -3.0, 2.0), mirror("a", -3.0, 6.0)]))
+    == "two mirrors are named a"
+}
+
+test "the window has to join the room to the open air" {
+  expect refusal(yard_json([]).replace("[0, 2.5]", each("[0, 3.5]", "[1, 2.5]", "[0, 1.5]")))
+    == "the window must be a stretch of one side of the room"
+  expect refusal(yard_json([], [box(-0.3, 0.0, 0.0, 5.0)]))
+    == "the window opens into box: draw the room out to its face"
+}
+
+test "outlines have to enclose something" {
+  expect refusal(yard_json([]).replace("[6, 0.5], [6, 3]", "[6, 3], [6, 0.5]"))
+    == "the room's outline is flat, or crosses itself"
+  expect refusal(yard_json([], [box(-5.0, 1.0, -4.0, 1.0)])) == "box needs at least three corners"
+}
+
+test "a bad field is named" {
+  source = yard_json([mirror("a", -3.0, 2.0)])
+  expect refusal(source.replace("swivel", "swivle"))
+    == `"mirrors[0]": line 5: swivle isn't allowed here. Did you mean swivel?`
+  expect refusal(source.replace("-3", each("1e9", `"NaN"`))).contains("mirrors[0].at[0]")
+  expect refusal(source.replace("18:00", "25:00")).contains("must be a time from 00:00 to 24:00")
+  expect refusal(source.replace(`"a"`, `"a\n"`)).contains("can't have control characters")
+}
