@@ -1,7 +1,7 @@
 // The architect's cross-section: how it's read, and what's refused as impossible to build.
 import json { Json }
 import vectors { Vec2, vec2 }
-import ./angles { Swivel }
+import ./angles { Swivel, Turn }
 import ./outlines { Outline }
 import ./plane { Point, Segment }
 import ./sun { SunPath }
@@ -42,6 +42,9 @@ pub data Building { name: Text, outline: Outline }
 
 // A flat mirror that turns about its middle. `radius` is half its width, in millimetres.
 pub data Mirror { name: Text, pivot: Point, radius: F64, swivel: Swivel, reflectivity: F64 }
+
+// Returns the unit vector that points straight out of the mirror's front.
+pub fn Mirror.normal(self, turn: Turn) -> Vec2<F64> { angles.direction(@swivel.rest + turn) }
 
 // The optics rely on what `read` checks: every mirror is outdoors, and can turn full circle without
 // passing through a wall, the window or another mirror's circle.
