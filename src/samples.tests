@@ -1,4 +1,5 @@
 // Small scenes for the tests, whose answers can be worked out by hand.
+import random
 import ./scene { Scene }
 
 // A block 10 m high stands right of x = 0. Its room has a window 1 m high, centred on (0, 2).
@@ -37,4 +38,28 @@ pub fn mirror(
 pub fn box(left: F64, bottom: F64, right: F64, top: F64) -> Text {
   corners = "[{left}, {bottom}], [{right}, {bottom}], [{right}, {top}], [{left}, {top}]"
   "\{\"name\": \"box\", \"outline\": [{corners}]}"
+}
+
+// A yard 6 m wide between the block and a wall, with up to five mirrors and a few stray slabs. The
+// mirrors sit on a grid, so that beams often line up with things exactly.
+pub fn random_yard(seed: u64) -> Scene {
+  var rng = random.new(seed)
+  loop {
+    var mirrors = List<Text>(), buildings: List<Text> = [box(-9.0, 0.0, -6.0, 8.0)]
+    for index in 0..rng.between(1, 5) {
+      x = F64(rng.between(-11, -1)) / 2.0
+      y = F64(rng.between(1, 26)) / 2.0
+      swivel = rng.choice([180, 180, 90, 40]) else panic("there are choices")
+      width = rng.choice([1.0, 1.0, 0.613, 2.0, 0.02]) else panic("there are choices")
+      mirrors.push(mirror("m{index}", x, y, faces: rng.between(-180, 180), swivel, width))
+    }
+
+    for _ in 0..rng.below(3) {
+      x = rng.float() * -6.0
+      y = rng.float() * 10.0
+      buildings.push(box(x, y, x + rng.float(), y + rng.float()))
+    }
+
+    return scene.read(yard_json(mirrors, buildings)) catch _ { continue }
+  }
 }

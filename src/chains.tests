@@ -1,0 +1,67 @@
+import ./optics { Source }
+import ./samples { box, mirror, random_yard, yard }
+
+fn lights_at(scene: Scene, degrees: Int, max_mirrors: Int = 4) -> List<(Chain, Light)> {
+  network = Network(scene, max_mirrors, minimum: 1)
+  lights = network.lights(scene, degrees * angles.degree)
+  List.filled_by(lights.size, i => (copy network.chain(i), lights[i])).filter(pair => pair.1 > 0)
+}
+
+test "direct sun is a chain with no mirrors" { expect lights_at(yard([]), 120) == [([], 496_000)] }
+
+test "one mirror brings its tilted width, less what it absorbs" {
+  expect lights_at(yard([mirror("a", -4.0, 2.0)]), 90) == [([0], 633_600)]  // 704 mm × 0.9
+}
+
+test "a periscope gets light under a roof, if two mirrors are allowed" {
+  mirrors = [mirror("low", -4.0, 2.0), mirror("high", -12.0, 10.0)]
+  roof = box(-6.0, 8.0, 0.0, 9.0)
+  balcony = box(-3.0, 3.0, 0.0, 4.0)  // This hides the window from the high mirror.
+  scene = yard(mirrors, [roof, balcony])
+  expect lights_at(scene, 90) == [([1, 0], 307_800)]  // 1 m × cos 67.5° × 0.9 × 0.9
+  expect lights_at(scene, 90, max_mirrors: 1).is_empty()
+}
+
+// Follows the light forward, a leg at a time.
+fn slow_light(scene: Scene, sun: Bearing, chain: Chain) -> Int {
+  var targets = chain.map(index => Target.mirror(index))
+  targets.push(:window)
+  var arriving = optics.leg(scene, :sun(sun), targets[0])
+  var open = arriving.open
+  for at, index in chain {
+    leaving = optics.leg(scene, :mirror(index), targets[at + 1])
+    bounce = optics.bounce(scene.mirrors[index], arriving, leaving) else return 0
+    open = open.overlap(bounce.caught).flipped().overlap(leaving.open)
+    arriving = leaving
+  }
+
+  // The window is 1,000 mm, and three mirrors at 0.9 each leave whole millionths.
+  open.width() * 1000 * 9.pow(chain.size) / 10.pow(chain.size)
+}
+
+fn slow_best(scene: Scene, sun: Bearing, start: Chain, more: Int) -> Int {
+  var best = slow_light(scene, sun, start)
+  if more == 0 { return best }
+  for index in 0..scene.mirrors.size {
+    if not start.has(index) {
+      best = max(best, slow_best(scene, sun, start + [index], more - 1))
+    }
+  }
+
+  best
+}
+
+type Degrees = Int where 1 <= it <= 179
+type Most = Int where 0 <= it <= 3
+
+test "the search finds as much light as trying every chain does" (
+  seed: u64,
+  degrees: Degrees,
+  most: Most,
+) {
+  scene = random_yard(seed)
+  sun = degrees * angles.degree
+  found = lights_at(scene, degrees, most)
+  for (chain, light) in found { expect light == slow_light(scene, sun, chain) }
+  expect (found.map(pair => pair.1).max() else 0) == slow_best(scene, sun, [], most)
+}
