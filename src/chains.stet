@@ -87,7 +87,12 @@ fn Network.explore(self, scene: Scene, route: Route, edit search: Search) {
   for previous, mirror in scene.mirrors {
     if route.chain.has(previous) { continue }
     open = @passing(scene, @legs[previous][first], route) else continue
-    longer = Route { chain: [previous] + route.chain, open, gain: route.gain * mirror.reflectivity }
+    longer = Route {
+      chain: [previous] + copy route.chain,
+      open,
+      gain: route.gain * mirror.reflectivity,
+    }
+
     @explore(scene, longer, edit search)
   }
 }
