@@ -3,7 +3,7 @@
 import vectors { Vec2, vec2 }
 
 // A scene reaches 10 km from the origin. This leaves room for sunbeams to start well outside it.
-pub type Coordinate = Int where -100_000_000 <= it <= 100_000_000
+pub type Coordinate = Int where -500_000_000 <= it <= 500_000_000
 
 pub data Point { x: Coordinate, y: Coordinate }
 pub data Segment { from: Point, to: Point }
@@ -32,7 +32,7 @@ pub fn Segment.distance(self, place: Vec2<F64>) -> F64 {
 }
 
 // A direction to measure along. It needn't have unit length.
-type Span = Int where -200_000_000 <= it <= 200_000_000
+type Span = Int where -1_000_000_000 <= it <= 1_000_000_000
 data Axis { x: Span, y: Span }
 
 fn Axis.measure(self, point: Point) -> Int { @x * point.x + @y * point.y }

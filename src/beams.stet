@@ -1,0 +1,85 @@
+// Traces one chain's beam from the sun to the window, as patches that are checked against the
+// walls.
+import vectors { Vec2 }
+import ./angles { Bearing, Turn }
+import ./chains { Chain }
+import ./lanes { Lanes }
+import ./optics { Leg }
+import ./plane { Patch, Point, Segment }
+import ./scene { Scene }
+
+// Only the light that gets all the way to the window is part of a beam.
+pub type Beam {
+  pub readonly turns: List<Turn>,  // One for each mirror of the chain.
+  pub readonly patches: List<Patch>,
+  pub readonly heading: Vec2<F64>,  // Its direction as it enters the room.
+  pub readonly entering: Lanes,     // Its strips there, about the window's middle.
+}
+
+// Returns none if one of the chain's mirrors can't be aimed.
+pub fn trace(scene: Scene, chain: Chain, sun: Bearing) -> Beam? {
+  claim if result is some(beam) {
+    every patch in beam.patches {
+      every wall in scene.walls { plane.never_meet(patch, wall) }
+    }
+  }
+
+  beam = try propose(scene, chain, sun)
+  for patch in beam.patches {
+    for wall in scene.walls {
+      if not patch.misses(wall) { panic("the optics keep a beam clear of every wall") }
+    }
+  }
+
+  beam
+}
+
+fn propose(scene: Scene, chain: Chain, sun: Bearing) -> Beam? {
+  legs = List.filled_by(
+    chain.size + 1,
+    at => optics.leg(
+      scene,
+      if at == 0 { :sun(sun) } else { :mirror(chain[at - 1]) },
+      if at == chain.size { :window } else { :mirror(chain[at]) },
+    ),
+  )
+
+  var turns = List<Turn>(), normals = List<Vec2<F64>>(), open = copy legs[0].open
+  for at, index in chain {
+    bounce = try optics.bounce(scene.mirrors[index], legs[at], legs[at + 1])
+    turns.push(bounce.turn)
+    normals.push(scene.mirrors[index].normal(bounce.turn))
+    open = open.overlap(bounce.caught).flipped().overlap(legs[at + 1].open)
+  }
+
+  normals.push(scene.inward())
+  var patches = List<Patch>()
+  for lane in open.strips {
+    // `open` is as the last leg sees it, and each mirror before that swapped left and right.
+    left = if chain.size % 2 == 0 { 1.0 } else { -1.0 }
+    one_edge = follow_ray(scene, legs, normals, left * F64(lane.low))
+    other_edge = follow_ray(scene, legs, normals, left * F64(lane.high))
+    for at in 0..legs.size {
+      patches.push(Patch {
+        start: Segment { from: one_edge[at], to: other_edge[at] },
+        end: Segment { from: one_edge[at + 1], to: other_edge[at + 1] },
+      })
+    }
+  }
+
+  Beam { turns, patches, heading: legs[chain.size].heading, entering: open }
+}
+
+// Follows the ray that starts this far left of the centre line. Returns a point of it in the sky,
+// and then where it lands at the end of each leg, on the surface with that normal.
+fn follow_ray(scene: Scene, legs: [Leg], normals: [Vec2<F64>], start_offset: F64) -> List<Point> {
+  sky = legs[0].end - legs[0].heading * scene.far() + plane.left_of(legs[0].heading) * start_offset
+  var points: List<Point> = [Point.nearest(sky)], offset = start_offset
+  for at, leg in legs {
+    along_surface = plane.left_of(normals[at])
+    points.push(Point.nearest(leg.end + along_surface * (offset / leg.heading.dot(normals[at]))))
+    offset = -offset
+  }
+
+  points
+}
