@@ -1,5 +1,5 @@
 // Plays out the day a minute at a time.
-import ./angles { Bearing }
+import ./angles { Bearing, Turn }
 import ./beams { Beam }
 import ./chains { Chain, Light, Network }
 import ./handover { Policy }
@@ -47,4 +47,12 @@ fn cause_of(policy: Policy, lights: [Light], previous: Size?, chosen: Size) -> C
   before = previous else return :ended_darkness
   if before == chosen { return :kept }
   if lights[before] < policy.minimum { :replaced_failed } else { :beat_margin }
+}
+
+// Returns how a mirror is turned at each minute, or none when it's idle.
+pub fn working_turns(planned: Day, mirror: Size) -> List<Turn?> {
+  planned.map(slot => {
+    duty = try slot.duty
+    duty.beam.turns[try duty.chain.find(mirror)]
+  })
 }

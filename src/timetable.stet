@@ -1,0 +1,70 @@
+// The timetable, as text.
+import unicode
+import ./angles { Turn }
+import ./chains { Chain, Light }
+import ./day { Cause, Day }
+import ./scene { Scene }
+import ./spells { Spell, State }
+import ./sun { Time }
+
+pub fn report(scene: Scene, planned: Day) -> Text {
+  totals = spells.totals(planned)
+  var text = "{scene.title}\n\n{spell_table(scene, planned)}\n"
+  text.add("{totals.lit} lit + {totals.dark} dark = {totals.lit + totals.dark} minutes\n")
+  if not scene.mirrors.is_empty() { text.add("\n{mirror_table(scene, planned)}") }
+  text
+}
+
+pub fn describe(scene: Scene, state: State) -> Text {
+  match state {
+    :night => "night"
+    :shade => "no chain works"
+    :lit(chain) => path_of(scene, chain)
+  }
+}
+
+fn path_of(scene: Scene, chain: Chain) -> Text {
+  if chain.is_empty() { return "direct sun" }
+  chain.map(index => scene.mirrors[index].name[..]).join(" → ")
+}
+
+pub fn percent(light: Light) -> Text { "{(F64(light) / 10_000.0).to_fixed(1)}%" }
+
+fn degrees(turn: Turn) -> Text { "{angles.in_degrees(turn).to_fixed(1)}°" }
+
+table explain(cause: Cause) -> Str {
+  :kept or :ended_darkness => ""
+  :replaced_failed         => "the last chain failed"
+  :beat_margin             => "brighter by the margin"
+}
+
+fn spell_table(scene: Scene, planned: Day) -> Text {
+  var rows: List<List<Text>> = [["From", "To", "Minutes", "Room", "Light", "Chain", "Handover"]]
+  for spell in spells.of_day(planned) { rows.push(spell_row(scene, planned, spell)) }
+  unicode.format_table(rows, [:left, :left, :right])
+}
+
+fn spell_row(scene: Scene, planned: Day, spell: Spell) -> List<Text> {
+  from = "{Time { minutes: spell.start }}"
+  to = "{Time { minutes: spell.end }}"
+  what = describe(scene, spell.state)
+  first = planned[spell.start].duty else return [from, to, "{spell.minutes()}", "dark", "", what]
+  lights = planned[spell.start..spell.end].filter_map(slot => slot.duty?.light).sorted()
+  range = "{percent(lights[0])} to {percent(lights[lights.size - 1])}"
+  [from, to, "{spell.minutes()}", "lit", range, what, explain(first.cause)]
+}
+
+fn mirror_table(scene: Scene, planned: Day) -> Text {
+  var rows: List<List<Text>> = [["Mirror", "Minutes", "Limit", "Turned"]]
+  for index, mirror in scene.mirrors {
+    turns = day.working_turns(planned, index).filter_map(turn => turn).sorted()
+    used = match turns {
+      [] => "never used"
+      else => "{degrees(turns[0])} to {degrees(turns[turns.size - 1])}"
+    }
+
+    rows.push([mirror.name, "{turns.size}", "±{degrees(mirror.swivel.limit)}", used])
+  }
+
+  unicode.format_table(rows, [:left, :right, :right])
+}
