@@ -1,0 +1,66 @@
+import random
+import ./samples { mirror, random_yard, yard }
+
+test "a level beam crosses the room to its far wall" {
+  scene = yard([mirror("a", -4.0, 2.0)])
+  beam = beams.trace(scene, [0], angles.right_angle) else panic("it works")
+  expect indoors(scene, beam).map(lit => lit.map(corner => (corner.x, corner.y)))
+    == [[(0, 1648), (6000, 1648), (6000, 2352), (0, 2352)]]
+}
+
+test "a sloping beam can land on both the floor and the wall" {
+  scene = yard([])
+  beam = beams.trace(scene, [], 165 * angles.degree) else panic("it works")
+  expect indoors(scene, beam)[0].size == 5
+  expect indoors(scene, beam)[0].has(Point { x: 6000, y: 500 })
+}
+
+// How far a ray goes before it meets a wall.
+fn free_run(start: Vector, heading: Vector, walls: [Segment]) -> F64 {
+  var nearest = F64.infinity()
+  for wall in walls {
+    offset = wall.from.vector() - start
+    distance = offset.cross(wall.vector()) / heading.cross(wall.vector())
+    share = offset.cross(heading) / heading.cross(wall.vector())
+    if distance > 0.0 and 0.0 <= share <= 1.0 { nearest = min(nearest, distance) }
+  }
+
+  nearest
+}
+
+// Corners are rounded, so a place within a millimetre of the edge could go either way.
+fn expect_lit(polygon: List<Point>, place: Vector, is_lit: Bool) {
+  if outlines.sides(polygon).any(side => side.distance(place) < 1.0) { return }
+  expect outlines.contains(polygon, place) == is_lit
+}
+
+type Degrees = Int where 1 <= it <= 179
+
+test "a place is in sunshine just when it can see the sun" (seed: u64, degrees: Degrees) {
+  scene = random_yard(seed)
+  sun = degrees * angles.degree
+  lit = sunshine(scene, sun, [])
+  var rng = random.new(seed)
+  for _ in 0..200 {
+    place = vec2(rng.float() - 0.5, rng.float() - 0.2) * 20_000.0
+    run = free_run(place, angles.direction(sun), scene.walls + [scene.window])
+    expect_lit(lit, place, not run.is_finite())
+  }
+}
+
+test "light in the room stops at a pillar" (seed: u64, degrees: Degrees) {
+  pillared = "[0, 0.5], [2, 0.5], [2, 1.8], [2.5, 1.8], [2.5, 0.5],"
+  scene = scene.read(samples.yard_json([]).replace("[0, 0.5],", pillared))
+  sun = (90 * 2 + degrees) * angles.degree / 2
+  beam = beams.trace(scene, [], sun) else panic("direct sun needs no aiming")
+  var rng = random.new(seed)
+  for lit in indoors(scene, beam) {
+    for _ in 0..200 {
+      place = vec2(rng.float() * 7000.0, rng.float() * 3000.0)
+      run = free_run(place, angles.direction(sun), [scene.window])
+      is_in_beam =
+        beam.heading.cross(place - scene.window.middle()).abs() < F64(beam.entering.width()) / 2.0
+      expect_lit(lit, place, is_in_beam and run < free_run(place, -beam.heading, scene.walls))
+    }
+  }
+}
