@@ -1,6 +1,6 @@
 // These tests run the real main on a simulated machine.
 import tasks
-import server/scenarios { CommandResult, run_command }
+import server/scenarios { CommandResult, read_file, run_command }
 import ./samples { mirror, yard_json }
 
 fn two_mirrors() -> Text {
@@ -35,27 +35,38 @@ test "the timetable has each spell, the totals and each mirror's work" with scen
     """
 
   with_tool(() => {
-    expect run_command("yard") == CommandResult { stdout: expected }
+    expect run_command("yard out") == CommandResult { stdout: expected }
   })
 }
 
 test "the options set the margin, the least light and the longest chain" with scenarios {
   with_tool(() => {
-    expect not run_command("yard --margin 10000").stdout.contains("by the margin")
-    expect run_command("yard --min-light 100").stdout.contains("0 lit + 1440 dark")
-    expect run_command("yard --max-mirrors 0").stdout.contains("low           0")
+    expect not run_command("yard out --margin 10000").stdout.contains("by the margin")
+    expect run_command("yard out --min-light 100").stdout.contains("0 lit + 1440 dark")
+    expect run_command("yard out --max-mirrors 0").stdout.contains("low           0")
   })
 }
 
 test "a bad scene exits with 1, and a bad command line with 2" with scenarios {
   with_tool(() => {
-    expect run_command("bad")
+    expect run_command("bad out")
       == CommandResult { exit_code: 1, stderr: "sunlight: bad: mirror a is inside block\n" }
-    expect run_command("x")
+    expect run_command("x out")
       == CommandResult { exit_code: 2, stderr: "sunlight: \"x\": no such file or folder\n" }
     for option in ["--margin=-1", "--margin nan", "--min-light 0", "--max-mirrors=-1"] {
-      expect run_command("yard {option}").exit_code == 2
+      expect run_command("yard out {option}").exit_code == 2
     }
+  })
+}
+
+test "the animation is saved, but never over the scene" with scenarios {
+  with_tool(() => {
+    expect run_command("yard out --seconds 12").exit_code == 0
+    expect read_file("out") is some(svg) and svg.starts_with("<svg") and svg.contains("dur='12s'")
+    expect run_command("yard ./yard").stderr
+      == "sunlight: the animation would overwrite the scene\n"
+    expect read_file("yard") == two_mirrors()
+    expect run_command("yard missing/out").exit_code == 3
   })
 }
 
@@ -65,6 +76,7 @@ test "a damaged scene is refused or planned, without a panic" (position: u16, ne
   if new_byte is some(byte) { source[index] = byte } else { source.truncate(index) }
   _ = tasks.isolated(limits: tasks.Limits { cpu: :total(5s), memory: 1 << 28 }, () => {
     section = scene.read(source) catch _ { return 0 }
-    timetable.report(section, day.plan(section, Policy { minimum: 1, margin: 0 }, 4)).size
+    planned = day.plan(section, Policy { minimum: 1, margin: 0 }, 4)
+    timetable.report(section, planned).size + picture.draw(section, planned, 1.0).size
   })
 }

@@ -25,11 +25,13 @@ pub fn Segment.vector(self) -> Vec2<F64> { @to.vector() - @from.vector() }
 pub fn Segment.length(self) -> F64 { @vector().length() }
 pub fn Segment.middle(self) -> Vec2<F64> { (@from.vector() + @to.vector()) / 2.0 }
 
-pub fn Segment.distance(self, place: Vec2<F64>) -> F64 {
-  offset = place - @from.vector()
-  share = (offset.dot(@vector()) / @vector().length_squared()).clamp(0.0, 1.0)
-  (offset - @vector() * share).length()
+// Returns the segment's closest point to a place.
+pub fn Segment.nearest(self, place: Vec2<F64>) -> Vec2<F64> {
+  share = (place - @from.vector()).dot(@vector()) / @vector().length_squared()
+  @from.vector() + @vector() * share.clamp(0.0, 1.0)
 }
+
+pub fn Segment.distance(self, place: Vec2<F64>) -> F64 { (@nearest(place) - place).length() }
 
 // A direction to measure along. It needn't have unit length.
 type Span = Int where -1_000_000_000 <= it <= 1_000_000_000

@@ -3,7 +3,7 @@
 set -eu
 example="$(dirname "$0")/../examples/courtyard.json"
 
-"$PROGRAM" "$example" > timetable
+"$PROGRAM" "$example" day.svg > timetable
 
 # The rows have to add up to the totals, and those to the day.
 sums=$(awk '$4 == "lit" { lit += $3 } $4 == "dark" { dark += $3 }

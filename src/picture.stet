@@ -1,0 +1,73 @@
+// Lays out the animated SVG.
+import markup
+import vectors { Vec2, vec2 }
+import ./day { Day }
+import ./film { Film }
+import ./scene { Scene }
+import ./section
+
+// Sizes are in pixels.
+const gutter = 24.0
+const stage_top = 64.0
+const stage_height = 620.0
+const widest_stage = 780.0
+const narrowest_stage = 400.0
+const least_sky = 70.0
+
+// A window onto the scene. `top_left` is in its millimetres, and `pixel` is how many make a pixel.
+data View { top_left: Vec2<F64>, pixel: F64, width: F64, height: F64 }
+
+// Stands the whole scene on the bottom of the view, with some sky above it.
+fn View.of_scene(scene: Scene) -> View {
+  (low, high) = scene.bounds()
+  size = high - low
+  pixel = max(size.x / widest_stage, size.y / (stage_height - least_sky))
+  width = max((size.x / pixel).floor(), narrowest_stage)
+  top_left = vec2((low.x + high.x - width * pixel) / 2.0, low.y + stage_height * pixel)
+  View { top_left, pixel, width, height: stage_height }
+}
+
+fn View.place(self, point: Vec2<F64>) -> Vec2<F64> {
+  (vec2(point.x - @top_left.x, @top_left.y - point.y) / @pixel).map(part => part.round_to(1))
+}
+
+// Shows a drawing in the scene's millimetres, with labels in pixels over it. A nested <svg> would
+// clip more simply, but a browser may give it a clock of its own.
+fn View.show(self, id: Literal, x: F64, y: F64, drawing: Html, labels: [Html]) -> Html {
+  scale = 1.0 / @pixel
+  """
+    <clipPath id='{id}'><rect width='{@width}' height='{@height}' rx='8'/></clipPath>
+    <g transform='translate({x} {y})' clip-path='url(#{id})'>
+      <g transform='scale({scale} {-scale}) translate({-@top_left.x} {-@top_left.y})'>{drawing}</g>
+      <g font-size='13' stroke='#11172b' stroke-width='3' paint-order='stroke'>{labels}</g>
+    </g>
+    """
+}
+
+// Each name goes behind its mirror, out of the light's way.
+fn mirror_label(view: View, mirror: scene.Mirror) -> Html {
+  back = -mirror.normal(0)
+  at = view.place(mirror.pivot.vector() + back * (mirror.radius + 12.0 * view.pixel))
+  anchor = if back.x < -0.3 { "end" } else if back.x > 0.3 { "start" } else { "middle" }
+  "<text x='{at.x}' y='{at.y}' dy='4' text-anchor='{anchor}'>{mirror.name}</text>"
+}
+
+pub fn draw(scene: Scene, planned: Day, seconds: F64) -> Text {
+  film = Film(planned, seconds)
+  view = View.of_scene(scene)
+  drawing: Html = "<g id='section'>{section.draw(scene, planned, film, view.pixel)}</g>"
+  labels = scene.mirrors.map(mirror => mirror_label(view, mirror))
+  width = view.width + 2.0 * gutter
+  height = stage_top + stage_height + gutter
+  page: Html = """
+    <svg xmlns='http://www.w3.org/2000/svg' viewBox='0 0 {width} {height}' font-family='sans-serif' fill='#e9ecf4'>
+    <title>{scene.title}</title>
+    <rect width='{width}' height='{height}' fill='#0b0e18'/>
+    <text x='{gutter}' y='42' font-size='24'>{scene.title}</text>
+    {view.show("stage", gutter, stage_top, drawing, labels)}
+    </svg>
+
+    """
+
+  page.xml()
+}
