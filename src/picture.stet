@@ -1,10 +1,12 @@
 // Lays out the animated SVG.
 import markup
 import vectors { Vec2, vec2 }
+import ./dashboard { panel_width }
 import ./day { Day }
 import ./film { Film }
 import ./scene { Scene }
 import ./section
+import ./outlines
 
 // Sizes are in pixels.
 const gutter = 24.0
@@ -13,6 +15,7 @@ const stage_height = 620.0
 const widest_stage = 780.0
 const narrowest_stage = 400.0
 const least_sky = 70.0
+const close_up_height = 240.0
 
 // A window onto the scene. `top_left` is in its millimetres, and `pixel` is how many make a pixel.
 data View { top_left: Vec2<F64>, pixel: F64, width: F64, height: F64 }
@@ -25,6 +28,15 @@ fn View.of_scene(scene: Scene) -> View {
   width = max((size.x / pixel).floor(), narrowest_stage)
   top_left = vec2((low.x + high.x - width * pixel) / 2.0, low.y + stage_height * pixel)
   View { top_left, pixel, width, height: stage_height }
+}
+
+// Fills the view with the room and a little of what's around it.
+fn View.of_room(scene: Scene) -> View {
+  (low, high) = outlines.bounds(scene.room)
+  size = (high - low) * 1.35
+  pixel = max(size.x / panel_width, size.y / close_up_height)
+  top_left = (low + high + vec2(-panel_width, close_up_height) * pixel) / 2.0
+  View { top_left, pixel, width: panel_width, height: close_up_height }
 }
 
 fn View.place(self, point: Vec2<F64>) -> Vec2<F64> {
@@ -57,14 +69,25 @@ pub fn draw(scene: Scene, planned: Day, seconds: F64) -> Text {
   view = View.of_scene(scene)
   drawing: Html = "<g id='section'>{section.draw(scene, planned, film, view.pixel)}</g>"
   labels = scene.mirrors.map(mirror => mirror_label(view, mirror))
-  width = view.width + 2.0 * gutter
-  height = stage_top + stage_height + gutter
+  close_up = View.of_room(scene).show("close-up", 0.0, 116.0, "<use href='#section'/>", [])
+  ranked = dashboard.shares(planned)
+  inner_width = view.width + gutter + panel_width
+  chart_top = stage_top + stage_height + gutter
+  (width, height) = (inner_width + 2.0 * gutter, chart_top + 112.0)
   page: Html = """
     <svg xmlns='http://www.w3.org/2000/svg' viewBox='0 0 {width} {height}' font-family='sans-serif' fill='#e9ecf4'>
     <title>{scene.title}</title>
     <rect width='{width}' height='{height}' fill='#0b0e18'/>
-    <text x='{gutter}' y='42' font-size='24'>{scene.title}</text>
+    <text x='{gutter}' y='42' font-size='{dashboard.font_size(scene.title, inner_width, 24.0)}'>{scene.title}</text>
     {view.show("stage", gutter, stage_top, drawing, labels)}
+    <g transform='translate({view.width + 2.0 * gutter} {stage_top})'>
+      {dashboard.clock(film)}
+      {dashboard.sun_dial(planned, film)}
+      <g transform='translate(0 78)'>{dashboard.captions(scene, planned, film, ranked)}</g>
+      {close_up}
+      <g transform='translate(0 378)'>{dashboard.legend(scene, planned, ranked)}</g>
+    </g>
+    <g transform='translate({gutter} {chart_top})'>{dashboard.chart(planned, film, ranked, inner_width)}</g>
     </svg>
 
     """
