@@ -78,7 +78,7 @@ test "a beam is just the rays that arrive, less a few millimetres at each edge" 
 ) {
   scene = random_yard(seed)
   sun = if is_round { (exact % 11 + 1) * 15 * angles.degree } else { exact }
-  network = Network(scene, max_mirrors: 3, minimum: 1)
+  network = Network(scene, [sun], max_mirrors: 3, minimum: 1)
   for index, light in network.lights(scene, sun) {
     chain = network.chain(index)
     beam = trace(scene, chain, sun) else {

@@ -1,7 +1,7 @@
 // Finds the chains of mirrors that can reach the window, and how much light each one brings.
 //
 // Only a chain's first mirror follows the sun. The rest of its path never changes, so the search
-// runs once, backward from the window, and each minute only adds the leg from the sun.
+// runs ahead of time, backward from the window, and each minute only adds the leg from the sun.
 import ./angles { Bearing }
 import ./lanes { Lanes }
 import ./optics { Leg, Target }
@@ -22,11 +22,10 @@ pub type Network {
   routes: List<Route>,    // Shortest first, beginning with direct sun.
 }
 
-data Search {
-  max_mirrors: Int,
-  minimum: Light,
-  found: Map<(Size, Target), List<Route>>,  // By their first two stops.
-}
+data Limits { length: Int, minimum: Light, used_once: Set<Size> }
+
+// Routes, by their first two stops.
+type Rivals = Map<(Size, Target), List<Route>>
 
 fn light_of(scene: Scene, open: Lanes, gain: F64) -> Light {
   (F64(open.width()) * gain / scene.window.length() * 1e6).round().to_int(0, 1_000_000)
@@ -43,8 +42,18 @@ fn Route.outdoes(self, other: Route) -> Bool {
   @chain.size <= other.chain.size and @gain >= other.gain and @open.covers(other.open)
 }
 
-// Finds the chains of up to `max_mirrors` different mirrors that could bring `minimum` light.
-pub fn Network.new(scene: Scene, max_mirrors: Int, minimum: Light) -> Network {
+// A mirror can't face two ways at once, so a route that comes back to one is no use.
+fn Route.repeated(self) -> List<Size> {
+  @chain.filter(index => @chain.count(other => other == index) > 1)
+}
+
+// Finds chains of up to `max_mirrors` different mirrors. For each of `suns`, the brightest chain
+// there is will be among them, if it brings at least `minimum`.
+//
+// Keeping track of which mirrors a route has used makes the search exponential, and a route that
+// comes back to a mirror is seldom the brightest. So the search allows that at first, and starts
+// again with a mirror limited to one use whenever that turns out to matter.
+pub fn Network.new(scene: Scene, suns: [Bearing], max_mirrors: Int, minimum: Light) -> Network {
   count = scene.mirrors.size
   legs = List.filled_by(
     count,
@@ -54,47 +63,81 @@ pub fn Network.new(scene: Scene, max_mirrors: Int, minimum: Light) -> Network {
     ),
   )
 
-  direct = Route { chain: [], open: Lanes.within(scene.window.length() / 2.0), gain: 1.0 }
-  var network = Network { legs, routes: [direct] }
-  var search = Search { max_mirrors, minimum, found: Map() }
-  for last, mirror in scene.mirrors {
-    route = Route { chain: [last], open: network.legs[last][last].open, gain: mirror.reflectivity }
-    network.explore(scene, route, edit search)
+  var network = Network { legs, routes: [] }
+  var limits = Limits { length: min(max_mirrors, count), minimum, used_once: Set() }
+  loop {
+    network.routes = network.search(scene, limits)
+    repeated = suns.flat_map(sun => network.repeated_by_brightest(scene, sun, minimum))
+    if repeated.is_empty() { break }
+    limits.used_once.extend(repeated)
   }
 
-  for _, routes in search.found { network.routes.extend(routes) }
-  network.routes.sort_by(route => (route.chain.size, route.chain[..]))
+  network.routes.retain(route => route.repeated().is_empty())
   network
+}
+
+fn Network.repeated_by_brightest(self, scene: Scene, sun: Bearing, minimum: Light) -> List<Size> {
+  lights = @lights(scene, sun)
+  best = lights.find_max_by(light => light) else panic("direct sun is always a route")
+  if lights[best] >= minimum { @routes[best].repeated() } else { [] }
+}
+
+fn Network.search(self, scene: Scene, limits: Limits) -> List<Route> {
+  var found = Rivals()
+  var candidates = List.filled_by(scene.mirrors.size, last => Route {
+    chain: [last],
+    open: @legs[last][last].open,
+    gain: scene.mirrors[last].reflectivity,
+  })
+
+  // Each round makes the routes one mirror longer.
+  for length in 1..=limits.length {
+    candidates.retain(route => light_of(scene, route.open, route.gain) >= limits.minimum)
+    candidates.sort_by(route => (-route.gain, -route.open.width()))
+    candidates.retain(route => admit(edit found, route, limits.used_once))
+    if length == limits.length { break }
+    candidates = candidates.flat_map(route => @extensions(scene, route, limits.used_once))
+  }
+
+  direct = Route { chain: [], open: Lanes.within(scene.window.length() / 2.0), gain: 1.0 }
+  var routes: List<Route> = [direct]
+  for _, rivals in found {
+    for at, route in rivals {
+      if not rivals[..at].any(rival => rival.outdoes(route)) { routes.push(route) }
+    }
+  }
+
+  routes.sorted_by(route => (route.chain.size, route.chain[..]))
+}
+
+// Records a route, unless a rival outdoes it and leaves the same mirrors free to come before it.
+fn admit(edit found: Rivals, route: Route, used_once: Set<Size>) -> Bool {
+  edit rivals = found.get_or_insert((route.chain[0], route.second_stop()), [])
+  for rival in rivals {
+    if not rival.outdoes(route) { continue }
+    if rival.chain.all(index => route.chain.has(index) or not used_once.has(index)) { return false }
+  }
+
+  rivals.push(route)
+  true
+}
+
+// Returns each way to feed the route from one more mirror.
+fn Network.extensions(self, scene: Scene, route: Route, used_once: Set<Size>) -> List<Route> {
+  first = route.chain[0]
+  var longer = List<Route>()
+  for previous, mirror in scene.mirrors {
+    if previous == first or (used_once.has(previous) and route.chain.has(previous)) { continue }
+    open = @passing(scene, @legs[previous][first], route) else continue
+    chain = [previous] + copy route.chain
+    longer.push(Route { chain, open, gain: route.gain * mirror.reflectivity })
+  }
+
+  longer
 }
 
 fn Network.first_leg(self, route: Route) -> read Leg {
   @legs[route.chain[0]][route.chain.get(1) else route.chain[0]]
-}
-
-// Records the route, and every longer one that ends with it.
-fn Network.explore(self, scene: Scene, route: Route, edit search: Search) {
-  if route.chain.size > search.max_mirrors { return }
-  if light_of(scene, route.open, route.gain) < search.minimum { return }
-  first = route.chain[0]
-  edit rivals = search.found.get_or_insert((first, route.second_stop()), [])
-  if not rivals.any(rival => rival.outdoes(route)) {
-    rivals.retain(rival => not route.outdoes(rival))
-    rivals.push(route)
-  }
-
-  // Even a needless route is extended, since its rival may use the mirror that comes before it.
-  if route.chain.size == search.max_mirrors { return }
-  for previous, mirror in scene.mirrors {
-    if route.chain.has(previous) { continue }
-    open = @passing(scene, @legs[previous][first], route) else continue
-    longer = Route {
-      chain: [previous] + copy route.chain,
-      open,
-      gain: route.gain * mirror.reflectivity,
-    }
-
-    @explore(scene, longer, edit search)
-  }
 }
 
 // Returns what reaches the window of a beam that comes down `arriving` to the route's first mirror.

@@ -2,7 +2,7 @@ import ./optics { Source }
 import ./samples { box, mirror, random_yard, yard }
 
 fn lights_at(scene: Scene, degrees: Int, max_mirrors: Int = 4) -> List<(Chain, Light)> {
-  network = Network(scene, max_mirrors, minimum: 1)
+  network = Network(scene, [degrees * angles.degree], max_mirrors, minimum: 1)
   lights = network.lights(scene, degrees * angles.degree)
   List.filled_by(lights.size, i => (copy network.chain(i), lights[i])).filter(pair => pair.1 > 0)
 }
@@ -22,6 +22,14 @@ test "a periscope gets light under a roof, if two mirrors are allowed" {
   expect lights_at(scene, 90, max_mirrors: 1).is_empty()
 }
 
+test "a chain never comes back to a mirror, even if that would be brightest" {
+  // The sun only grazes `a` on its way to the window. `back` could return it to `a` more squarely.
+  scene = yard([mirror("a", -4.0, 2.0), mirror("back", -1.0, 5.0, faces: 225, swivel: 1)])
+  found = lights_at(scene, 178)
+  expect found.map(pair => pair.0) == [[], [0]]
+  expect found.all(pair => pair.1 < slow_light(scene, 178 * angles.degree, [0, 1, 0]))
+}
+
 // Follows the light forward, a leg at a time.
 fn slow_light(scene: Scene, sun: Bearing, chain: Chain) -> Int {
   var targets = chain.map(index => Target.mirror(index))
@@ -35,8 +43,10 @@ fn slow_light(scene: Scene, sun: Bearing, chain: Chain) -> Int {
     arriving = leaving
   }
 
-  // The window is 1,000 mm, and three mirrors at 0.9 each leave whole millionths.
-  open.width() * 1000 * 9.pow(chain.size) / 10.pow(chain.size)
+  var gain = 1.0
+  for index in chain { gain *= scene.mirrors[index].reflectivity }
+  share = F64(open.width()) * gain / 1000.0  // The window is 1,000 mm.
+  (share * 1e6).round().to_int() else panic("it's finite")
 }
 
 fn slow_best(scene: Scene, sun: Bearing, start: Chain, more: Int) -> Int {
@@ -52,7 +62,7 @@ fn slow_best(scene: Scene, sun: Bearing, start: Chain, more: Int) -> Int {
 }
 
 type Degrees = Int where 1 <= it <= 179
-type Most = Int where 0 <= it <= 3
+type Most = Int where 0 <= it <= 5
 
 test "the search finds as much light as trying every chain does" (
   seed: u64,
@@ -62,6 +72,7 @@ test "the search finds as much light as trying every chain does" (
   scene = random_yard(seed)
   sun = degrees * angles.degree
   found = lights_at(scene, degrees, most)
+  expect found.all(pair => Set.of(pair.0).size == pair.0.size <= most)
   for (chain, light) in found { expect light == slow_light(scene, sun, chain) }
   expect (found.map(pair => pair.1).max() else 0) == slow_best(scene, sun, [], most)
 }

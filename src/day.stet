@@ -17,10 +17,11 @@ pub data Slot { sun: Bearing?, duty: Duty? }
 pub type Day = List<Slot> where it.size == minutes_per_day
 
 pub fn plan(scene: Scene, policy: Policy, max_mirrors: Int) -> Day {
-  network = Network(scene, max_mirrors, policy.minimum)
+  suns = List.filled_by(minutes_per_day, minute => sun.bearing_at(scene.sun, minute))
+  network = Network(scene, suns.filter_map(bearing => bearing), max_mirrors, policy.minimum)
   var slots = List<Slot>(), current: Size? = none
-  for minute in 0..minutes_per_day {
-    bearing = sun.bearing_at(scene.sun, minute) else {
+  for sighted in suns {
+    bearing = sighted else {
       slots.push(Slot { sun: none, duty: none })
       current = none
       continue

@@ -16,7 +16,7 @@ data Options {
   margin: MarginPercent = 10.0,  // hand over when another chain is this much brighter
   // the least light that counts, where 100 is full sun on the window
   min_light: LightPercent = 2.0,
-  max_mirrors: Size = 4,    // the most mirrors in one chain
+  max_mirrors: Size = 8,    // the most mirrors in one chain
   seconds: Seconds = 40.0,  // how long the animation takes
 }
 
