@@ -137,6 +137,13 @@ fn Scene.check_window(self) {
   if @buildings.first_where(each => outlines.contains(each.outline, just_outside)) is some(solid) {
     fail Invalid { message: "the window opens into {solid.name}: draw the room out to its face" }
   }
+
+  // Rounding to millimetres can leave a sloping window a hair off its wall, which then isn't cut.
+  quarter = @window.vector() / 4.0
+  probes = [@window.middle() - quarter, @window.middle() + quarter]
+  if @walls.any(wall => probes.all(probe => wall.distance(probe) < 1.5)) {
+    fail Invalid { message: "a wall covers the window: make the window's ends corners of it" }
+  }
 }
 
 fn Scene.check_mirror(self, index: Size) {

@@ -36,6 +36,13 @@ test "the window has to join the room to the open air" {
     == "the window opens into box: draw the room out to its face"
 }
 
+test "a window that just misses its wall is refused, and not left dark all day" {
+  expect refusal(yard_json([]).replace("[0, 10]]", "[-0.002, 10]]"))
+    == "a wall covers the window: make the window's ends corners of it"
+  expect refusal(yard_json([]).replace("[0, 10]]", "[-0.002, 10], [0, 2.5], [0, 1.5]]"))
+    == "accepted"
+}
+
 test "outlines have to enclose something" {
   expect refusal(yard_json([]).replace("[6, 0.5], [6, 3]", "[6, 3], [6, 0.5]"))
     == "the room's outline is flat, or crosses itself"
