@@ -56,12 +56,18 @@ fn View.show(self, id: Literal, x: F64, y: F64, drawing: Html, labels: [Html]) -
     """
 }
 
-// Each name goes behind its mirror, out of the light's way.
+// Each name goes behind its mirror, out of the light's way. If that's off the stage, it goes above.
 fn mirror_label(view: View, mirror: scene.Mirror) -> Html {
-  back = -mirror.normal(0)
-  at = view.place(mirror.pivot.vector() + back * (mirror.radius + 12.0 * view.pixel))
-  anchor = if back.x < -0.3 { "end" } else if back.x > 0.3 { "start" } else { "middle" }
-  "<text x='{at.x}' y='{at.y}' dy='4' text-anchor='{anchor}'>{mirror.name}</text>"
+  half = vec2(3.7 * F64(mirror.name.char_count()), 7.0)
+  pivot = view.place(mirror.pivot.vector())
+  gap = mirror.radius / view.pixel + 8.0
+  back = vec2(-mirror.normal(0).x, mirror.normal(0).y)
+  var at = pivot + back * gap + back * half
+  if not (half.x <= at.x <= view.width - half.x and at.y <= view.height - half.y) {
+    at = vec2(max(min(pivot.x, view.width - half.x), half.x), pivot.y - gap - half.y)
+  }
+
+  "<text x='{at.x.round()}' y='{at.y.round()}' dy='4' text-anchor='middle'>{mirror.name}</text>"
 }
 
 pub fn draw(scene: Scene, planned: Day, seconds: F64) -> Text {

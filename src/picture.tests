@@ -34,3 +34,8 @@ test "any scene can be drawn" (seed: u64) {
   expect not svg.contains("NaN")
   _ = xml.read_all(svg, xml.Limits {})
 }
+
+test "the name of a mirror at the edge stays on the stage" {
+  expect draw_yard("outermost")
+    .contains("<text x='33' y='468' dy='4' text-anchor='middle'>outermost<")
+}

@@ -154,16 +154,23 @@ fn draw_room(scene: Scene, planned: Day, film: Film, pixel: F64) -> Html {
     """
 }
 
-// A bracket to the nearest wall, a fan that shows the limits, and the glass with its dark back.
+// Returns the way from a mirror's pivot to the wall that holds it. A mirror far from any wall gets
+// no bracket, which would only look like an obstacle.
+fn bracket(scene: Scene, mirror: Mirror) -> Point {
+  pivot = mirror.pivot.vector()
+  wall = scene.walls.min_by(each => each.distance(pivot)) else panic("a room has walls")
+  is_near = wall.distance(pivot) <= 3.0 * mirror.radius
+  if is_near { Point.nearest(wall.nearest(pivot) - pivot) } else { Point { x: 0, y: 0 } }
+}
+
+// A bracket, a fan that shows the limits, and the glass with its dark back.
 fn draw_mirror(scene: Scene, mirror: Mirror, turns: [Turn], film: Film, pixel: F64) -> Html {
   facing = film.track(
     :rotation,
     minute => "{angles.in_degrees(mirror.swivel.rest + turns[minute]).round_to(3).without_exponent()}",
   )
 
-  pivot = mirror.pivot.vector()
-  wall = scene.walls.min_by(each => each.distance(pivot)) else panic("a room has walls")
-  anchor = Point.nearest(wall.nearest(pivot) - pivot)
+  anchor = bracket(scene, mirror)
   fan = List.filled_by(
     25,
     step => Point.nearest(
