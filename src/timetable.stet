@@ -32,6 +32,12 @@ pub fn percent(light: Light) -> Text { "{(F64(light) / 10_000.0).to_fixed(1)}%" 
 
 fn degrees(turn: Turn) -> Text { "{angles.in_degrees(turn).to_fixed(1)}°" }
 
+fn span(low: Str, high: Str) -> Text {
+  if low == high { low } else { "{low} to {high}" }
+}
+
+expect span("2.0%", "2.0%") == "2.0%"
+
 table explain(cause: Cause) -> Str {
   :kept or :ended_darkness => ""
   :replaced_failed         => "the last chain failed"
@@ -50,7 +56,7 @@ fn spell_row(scene: Scene, planned: Day, spell: Spell) -> List<Text> {
   what = describe(scene, spell.state)
   first = planned[spell.start].duty else return [from, to, "{spell.minutes()}", "dark", "", what]
   lights = planned[spell.start..spell.end].filter_map(slot => slot.duty?.light).sorted()
-  range = "{percent(lights[0])} to {percent(lights[lights.size - 1])}"
+  range = span(percent(lights[0]), percent(lights[lights.size - 1]))
   [from, to, "{spell.minutes()}", "lit", range, what, explain(first.cause)]
 }
 
@@ -60,7 +66,7 @@ fn mirror_table(scene: Scene, planned: Day) -> Text {
     turns = day.working_turns(planned, index).filter_map(turn => turn).sorted()
     used = match turns {
       [] => "never used"
-      else => "{degrees(turns[0])} to {degrees(turns[turns.size - 1])}"
+      else => span(degrees(turns[0]), degrees(turns[turns.size - 1]))
     }
 
     rows.push([mirror.name, "{turns.size}", "±{degrees(mirror.swivel.limit)}", used])
