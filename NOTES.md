@@ -18,3 +18,22 @@
 4. A working chain is kept until it fails, or another beats it by the chosen margin.
 5. The room is never left dark while some chain would work.
 6. Lit and dark minutes add up to the whole day.
+
+## Other rules
+- One chain has the job at a time, and only its light is counted. Direct sun competes as a chain
+  with no mirrors, and is drawn in the room even when it doesn't have the job.
+- Among equally bright chains, a new job goes to the one with the fewest mirrors, and then to the one
+  whose mirrors come first in the scene. A tie never takes the job from a working chain.
+- A chain uses each mirror once. Each mirror aims at the middle of the next, or of the window.
+- A beam has a width, so a shadow can dim it without ending it. Only the part that reaches the window
+  is drawn.
+- Sunlight is parallel, and as strong at dawn as at noon. The window's glass and the mirrors'
+  brackets take none of it.
+- A minute is judged by the sun at its start. The sun is down on the horizon, and from the last time
+  in its table on.
+- Lengths are rounded to millimetres, and a beam keeps a millimetre or two from every edge. Places
+  are within 10 km of the origin, and a mirror is at least 1 cm wide.
+- Mirrors start the day at rest. An idle one stays put until 20 minutes before its next job.
+- The animation loops from 20 minutes before sunrise to 20 after sunset. A viewer that can't animate
+  shows the brightest minute.
+- The SVG may replace any file but the scene.
