@@ -1,10 +1,28 @@
-import xml
 import ./handover { Policy }
 import ./samples { mirror, yard }
 
 fn draw_yard(name: Str) -> Text {
   scene = yard([mirror(name, -4.0, 2.0)])
   draw(scene, day.plan(scene, Policy { minimum: 20_000, margin: 1000 }, 4), 30.0)
+}
+
+// Tags nest and close, their quotes pair up, and every ampersand starts an entity.
+fn expect_well_formed(svg: Str) {
+  var open = List<Str>()
+  for piece in svg.split('<').list()[1..] {
+    (tag, after) = piece.cut('>')
+    expect after is not none and tag.count("'") % 2 == 0
+    if tag.strip_prefix("/") is some(name) {
+      expect open.pop() == name
+    } else if not tag.ends_with("/") {
+      open.push(tag.cut(' ').0)
+    }
+  }
+
+  expect open.is_empty()
+  for piece in svg.split('&').list()[1..] {
+    expect ["amp;", "lt;", "gt;", "quot;", "#"].any(entity => piece.starts_with(entity))
+  }
 }
 
 test "the beam and the mirror are drawn as they were traced" {
@@ -16,7 +34,7 @@ test "the beam and the mirror are drawn as they were traced" {
 test "a name can't break the SVG" {
   svg = draw_yard("<script>&'")
   expect not svg.contains("<script>")
-  _ = xml.read_all(svg, xml.Limits {})
+  expect_well_formed(svg)
 }
 
 test "the captions and the legend agree with the timetable" {
@@ -32,7 +50,7 @@ test "any scene can be drawn" (seed: u64) {
   scene = samples.random_yard(seed)
   svg = draw(scene, day.plan(scene, Policy { minimum: 1, margin: 0 }, 3), 30.0)
   expect not svg.contains("NaN")
-  _ = xml.read_all(svg, xml.Limits {})
+  expect_well_formed(svg)
 }
 
 test "the name of a mirror at the edge stays on the stage" {

@@ -1,6 +1,5 @@
 // Draws the cross-section and its light. The drawing is in the scene's own millimetres, so a beam
 // has exactly the corners that were checked against the walls.
-import arrays
 import colors
 import markup
 import vectors { vec2 }
@@ -46,12 +45,14 @@ type Rgb = (F64, F64, F64)
 // Goes from the first color with the sun on the horizon to the second with it well up.
 fn by_height(sun: Int, low: Rgb, high: Rgb) -> Text {
   share = min(angles.direction(sun).y * 2.5, 1.0)
-  [red, green, blue] = arrays.map(
-    [(low.0, high.0), (low.1, high.1), (low.2, high.2)],
-    ((from, to)) => u8((from + (to - from) * share).to_int_clamped(0, 255)),
-  )
-
+  red = blend(low.0, high.0, share)
+  green = blend(low.1, high.1, share)
+  blue = blend(low.2, high.2, share)
   "{colors.rgb(red, green, blue)}"
+}
+
+fn blend(from: F64, to: F64, share: F64) -> u8 {
+  u8((from + (to - from) * share).to_int_clamped(0, 255))
 }
 
 const night_air = "#11172b"

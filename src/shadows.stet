@@ -1,5 +1,4 @@
 // Where light lands once nothing is steering it: across the courtyard, and inside the room.
-import arrays
 import vectors { Vec2, vec2 }
 import ./angles { Bearing }
 import ./beams { Beam }
@@ -40,6 +39,11 @@ fn positive_part(from: F64, to: F64, f: fn(F64) -> F64) -> (F64, F64)? {
   if first < 0.0 { (root, to) } else { (from, root) }
 }
 
+// Splits an offset into so much of `across` and so much of `heading`, as a Screen's ends are given.
+fn as_lit(offset: Vector, across: Vector, heading: Vector) -> Vector {
+  vec2(offset.cross(heading), across.cross(offset)) / across.cross(heading)
+}
+
 fn append(edit stretches: List<Stretch>, stretch: Stretch) {
   if stretch.from >= stretch.to { return }
   if edit stretches.last() is some(last) and last.screen == stretch.screen {
@@ -56,11 +60,8 @@ fn flood(from: Vector, to: Vector, heading: Vector, reach: F64, walls: [Segment]
   backdrop = Screen { left: vec2(0.0, reach), right: vec2(1.0, reach) }
   var stretches: List<Stretch> = [Stretch { from: 0.0, to: 1.0, screen: backdrop }]
   for wall in walls {
-    [a, b] = arrays.map(
-      [wall.from.vector() - from, wall.to.vector() - from],
-      offset => vec2(offset.cross(heading), across.cross(offset)) / across.cross(heading),
-    )
-
+    a = as_lit(wall.from.vector() - from, across, heading)
+    b = as_lit(wall.to.vector() - from, across, heading)
     screen = if a.x < b.x { Screen { left: a, right: b } } else { Screen { left: b, right: a } }
     var next = List<Stretch>()
     for stretch in stretches {
