@@ -10,3 +10,6 @@ sums=$(awk '$4 == "lit" { lit += $3 } $4 == "dark" { dark += $3 }
   END { print lit " lit + " dark " dark = 1440 minutes" }' timetable)
 grep -qx "$sums" timetable
 grep -q 'brighter by the margin' timetable
+
+# `yard` has the job from 11:15 to 11:50, between the shadows that `parapet` and `eave` can cast.
+grep -Eq '^11:15  11:50 .*%  yard  ' timetable
