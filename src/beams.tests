@@ -1,5 +1,6 @@
 import ./chains { Network }
-import ./samples { box, mirror, random_yard, yard }
+import ./samples { box, crowded_yard, mirror, random_yard, yard }
+import ./scene { Mirror }
 
 test "a beam lands on the tilted mirror, and then on the window" {
   beam = trace(yard([mirror("a", -4.0, 2.0)]), [0], angles.right_angle) else panic("it works")
@@ -31,11 +32,34 @@ fn distance_to(start: Vector, heading: Vector, from: Vector, to: Vector) -> F64 
   if distance > 0.0 and 0.0 <= share <= 1.0 { distance } else { F64.infinity() }
 }
 
+// Tries a mirror's two tips at each of its limits, and at every degree or less between them.
+fn at_some_turn(glass: Mirror, is_wanted: fn(Vector, Vector) -> Bool) -> Bool {
+  limit = glass.swivel.limit
+  steps = 2 * limit / angles.degree + 1
+  for step in 0..=steps {
+    normal = angles.direction(glass.swivel.rest - limit + 2 * limit * step / steps)
+    tip = plane.left_of(normal) * glass.radius
+    if is_wanted(glass.pivot.vector() - tip, glass.pivot.vector() + tip) { return true }
+  }
+
+  false
+}
+
+// A ray stands for a millimetre of a beam, so even a mirror that's edge on can touch it.
+fn can_touch(glass: Mirror, start: Vector, heading: Vector, length: F64) -> Bool {
+  if (glass.pivot.vector() - start).cross(heading).abs() > glass.radius + 0.5 { return false }
+  at_some_turn(glass, (from, to) => {
+    distance_to(start, heading, from, to) < length
+      or [from, to].any(
+        tip => 0.0 < (tip - start).dot(heading) < length
+          and (tip - start).cross(heading).abs() <= 0.5
+      )
+  })
+}
+
 fn is_stopped(scene: Scene, start: Vector, heading: Vector, length: F64, ends: [Size]) -> Bool {
   for index, other in scene.mirrors {
-    ahead = (other.pivot.vector() - start).dot(heading)
-    aside = (other.pivot.vector() - start).cross(heading).abs()
-    if not ends.has(index) and 0.0 < ahead < length and aside <= other.radius { return true }
+    if not ends.has(index) and can_touch(other, start, heading, length) { return true }
   }
 
   scene.walls.any(
@@ -71,13 +95,28 @@ fn arrives(scene: Scene, chain: Chain, turns: [Turn], sun: Bearing, offset: F64)
 
 type SunUp = Int where 0 < it < angles.half_circle
 
+// A round angle often lines up with the scene exactly.
+fn sun_of(exact: SunUp, is_round: Bool) -> Bearing {
+  if is_round { (exact % 11 + 1) * 15 * angles.degree } else { exact }
+}
+
+// Every lit ray arrives, and every other is within `slack` millimetres of one that doesn't.
+fn expect_rays_agree(scene: Scene, chain: Chain, sun: Bearing, beam: Beam, slack: Int) {
+  lit = if chain.size % 2 == 0 { beam.entering } else { beam.entering.flipped() }
+  rays = List.filled_by(1020, i => arrives(scene, chain, beam.turns, sun, F64(i) - 509.5))
+  for i in 3..1017 {
+    is_lit = lit.strips.any(lane => lane.low <= i - 510 < lane.high)
+    if is_lit { expect rays[i] } else { expect rays[i - slack..i + slack + 1].has(false) }
+  }
+}
+
 test "a beam is just the rays that arrive, less a few millimetres at each edge" (
   seed: u64,
   exact: SunUp,
   is_round: Bool,
 ) {
   scene = random_yard(seed)
-  sun = if is_round { (exact % 11 + 1) * 15 * angles.degree } else { exact }
+  sun = sun_of(exact, is_round)
   network = Network(scene, [sun], max_mirrors: 3, minimum: 1)
   for index, light in network.lights(scene, sun) {
     chain = network.chain(index)
@@ -87,11 +126,63 @@ test "a beam is just the rays that arrive, less a few millimetres at each edge" 
     }
 
     expect light == beam.entering.width() * 1000 * 9.pow(chain.size) / 10.pow(chain.size)
-    lit = if chain.size % 2 == 0 { beam.entering } else { beam.entering.flipped() }
-    rays = List.filled_by(1020, i => arrives(scene, chain, beam.turns, sun, F64(i) - 509.5))
-    for i in 3..1017 {
-      is_lit = lit.strips.any(lane => lane.low <= i - 510 < lane.high)
-      if is_lit { expect rays[i] } else { expect rays[i - 3..i + 4].has(false) }
+    expect_rays_agree(scene, chain, sun, beam, slack: 3)
+  }
+}
+
+// Every chain of up to two mirrors, which between them have each kind of leg. The search would
+// leave out one that's wrongly all in shadow.
+fn short_chains(scene: Scene) -> List<Chain> {
+  var found: List<Chain> = [[]]
+  for first in 0..scene.mirrors.size {
+    for last in 0..scene.mirrors.size {
+      found.push(if first == last { [first] } else { [first, last] })
+    }
+  }
+
+  found
+}
+
+test "a mirror takes just the rays that it could touch within its limits" (
+  seed: u64,
+  exact: SunUp,
+  is_round: Bool,
+) {
+  scene = crowded_yard(seed)
+  sun = sun_of(exact, is_round)
+  for chain in short_chains(scene) {
+    if trace(scene, chain, sun) is some(beam) {
+      expect_rays_agree(scene, chain, sun, beam, slack: 2)
+    }
+  }
+}
+
+// Rounding a mirror's tips to whole millimetres could move them into a beam.
+fn in_microns(from: Vector, to: Vector) -> Segment {
+  Segment { from: Point.nearest(from * 1000.0), to: Point.nearest(to * 1000.0) }
+}
+
+test "no beam that's drawn touches a mirror, however that's turned" (seed: u64) {
+  scene = crowded_yard(seed)
+  suns = List.filled_by(11, step => sun_of(step + 1, is_round: true))
+  network = Network(scene, suns, max_mirrors: 3, minimum: 1)
+  for sun in suns {
+    for index, light in network.lights(scene, sun) {
+      if light == 0 { continue }
+      chain = network.chain(index)
+      beam = trace(scene, chain, sun) else panic("a chain that brings light can be aimed")
+      for at, patch in beam.patches {
+        leg = at % (chain.size + 1)
+        fine = Patch {
+          start: in_microns(patch.start.from.vector(), patch.start.to.vector()),
+          end: in_microns(patch.end.from.vector(), patch.end.to.vector()),
+        }
+
+        for other, glass in scene.mirrors {
+          if chain.get(leg - 1) == other or chain.get(leg) == other { continue }
+          expect not at_some_turn(glass, (from, to) => not fine.misses(in_microns(from, to)))
+        }
+      }
     }
   }
 }

@@ -63,3 +63,22 @@ pub fn random_yard(seed: u64) -> Scene {
     return scene.read(yard_json(mirrors, buildings)) catch _ { continue }
   }
 }
+
+// An open yard with four to eight mirrors, most of which swivel a little or not at all. They're
+// packed around the window and over the roof, so that they're often in each other's way.
+pub fn crowded_yard(seed: u64) -> Scene {
+  var rng = random.new(seed), mirrors = List<Text>()
+  count = rng.between(4, 8)
+  while mirrors.size < count {
+    x = F64(rng.between(-10, 1)) / 2.0
+    y = F64(rng.between(0, 24)) / 2.0
+    faces = if rng.chance(0.5) { rng.between(-8, 8) * 45 } else { rng.between(-360, 360) }
+    swivel = rng.choice([0, 0, 5, 20, 45, 89, 90, 180, 180]) else panic("there are choices")
+    width = rng.choice([1.0, 2.0, 3.0, 0.613, 0.02]) else panic("there are choices")
+    more = mirrors + [mirror("m{mirrors.size}", x, y, faces, swivel, width)]
+    _ = scene.read(yard_json(more)) catch _ { continue }
+    mirrors = more
+  }
+
+  yard(mirrors)
+}
