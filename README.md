@@ -12,8 +12,8 @@ Open day.svg in a browser. The timetable has a row for each spell, and then each
     From   To     Minutes  Room  Light           Chain                  Handover
     00:00  06:01      361  dark                  night
     06:01  09:09      188  lit   49.4%           mast → parapet → yard
-    09:09  11:16      127  lit   40.8% to 45.3%  eave → relay → yard    the last chain failed
-    11:16  11:45       29  lit   38.0% to 59.3%  yard                   brighter by the margin
+    09:09  11:15      126  lit   40.9% to 45.3%  eave → relay → yard    the last chain failed
+    11:15  11:50       35  lit   36.8% to 59.5%  yard                   brighter by the margin
     …
     658 lit + 782 dark = 1440 minutes
 

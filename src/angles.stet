@@ -65,3 +65,22 @@ pub fn Swivel.aim(self, source: Bearing, target: Bearing) -> Turn? {
   turn = bearing(source + spread.floor_div(2) - @rest)
   if turn.abs() <= @limit { turn } else { none }
 }
+
+// How far a beam is from meeting a mirror squarely, on whichever of its front and back it falls.
+spec fn slant(facing: Int, beam: Int) -> Int {
+  min(off_axis(facing, beam).abs(), off_axis(facing + 180_000_000, beam).abs())
+}
+
+// Returns how near the mirror can turn to being square across a beam: 0 if it can get there, and a
+// right angle if it's fixed edge on.
+pub fn Swivel.least_slant(self, beam: Bearing) -> Int {
+  // No turn within its limits is squarer, and one of them is that square.
+  claim every turn in -@limit..=@limit { slant(@rest + turn, beam) >= result }
+  claim any turn in -@limit..=@limit { slant(@rest + turn, beam) == result }
+
+  // The turn that would stand it square. Either face will do, so it's a right angle at most.
+  square = (beam - @rest + right_angle).floor_mod(half_circle) - right_angle
+  nearest = square.clamp(-@limit, @limit)
+  prove slant(@rest + nearest, beam) == (square - nearest).abs()
+  (square - nearest).abs()
+}

@@ -39,3 +39,16 @@ test "the aimed mirror reflects the source's ray at the target" (
 test "a direction has the bearing that it was made from" (angle: Bearing) {
   expect bearing_of(direction(angle)) == angle
 }
+
+fn slant_degrees(mirror: Swivel, beam: Int) -> F64 {
+  in_degrees(mirror.least_slant(bearing(beam * degree)))
+}
+
+test "a mirror turns as square to a beam as its limits allow, with either face" {
+  beam = each(90, -90)
+  expect slant_degrees(swivel(0, 0), beam) == 90.0
+  expect slant_degrees(swivel(0, 5), beam) == 85.0
+  expect slant_degrees(swivel(190, 20), beam) == 60.0
+  expect slant_degrees(swivel(250, 45), beam) == 0.0
+  expect slant_degrees(swivel(0, each(90, 180)), beam) == 0.0
+}

@@ -66,10 +66,15 @@ pub fn leg(scene: Scene, source: Source, target: Target) -> Leg {
   var run = Leg { end, heading, forward, backward, open: Lanes.within(aperture - clearance) }
   for wall in scene.walls { run.block(wall.from.vector(), wall.to.vector(), bounds) }
 
-  // Any other mirror may be turned square to the beam.
+  // Any other mirror casts its widest shadow when it's as square to the beam as its limits allow.
+  // No leg ends inside its circle, so that shadow can be cast from a line through its pivot.
   for index, other in scene.mirrors {
     if source == :mirror(index) or target == :mirror(index) { continue }
-    reach = plane.left_of(heading) * other.radius
+
+    // Most mirrors are well off to one side, and needn't cost a cosine.
+    if heading.cross(other.pivot.vector() - end).abs() > aperture + other.radius { continue }
+    squareness = angles.direction(other.swivel.least_slant(forward)).x
+    reach = plane.left_of(heading) * (other.radius * squareness)
     run.block(other.pivot.vector() - reach, other.pivot.vector() + reach, bounds)
   }
 
