@@ -13,3 +13,7 @@ grep -q 'brighter by the margin' timetable
 
 # `yard` has the job from 11:15 to 11:50, between the shadows that `parapet` and `eave` can cast.
 grep -Eq '^11:15  11:50 .*%  yard  ' timetable
+
+# Each line of the timetable that README.md quotes is one that's printed.
+sed -n '/^    From /,/ minutes$/s/^    //p' "$(dirname "$0")/../README.md" | grep -vx '…' > quoted
+if grep -vxFf timetable quoted; then exit 1; fi
