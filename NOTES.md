@@ -1,15 +1,7 @@
 # Notes
 
 ## Open questions about the spec
-- **Are all the "possible" mounts built?** We assume so. Each mirror shades other beams over its
-  whole swing, even when it's idle. The timetable names the mirrors that never work, so that the
-  architect can take them out and run again.
-- **Is "the whole day" 24 hours, or the hours of sun?** We take all 1,440 minutes. Those outside the
-  sun's table are dark.
-- **Do a mirror's "limits" include its speed?** We take them as angles only. A mirror can reach any
-  angle in its range from one minute to the next.
-- **What does the margin measure?** The light that comes in at the window, as a percentage of what
-  the working chain brings in that same minute.
+None.
 
 ## Rules that must always hold
 1. Light never passes through a wall.
@@ -18,8 +10,21 @@
 4. A working chain is kept until it fails, or another beats it by the chosen margin.
 5. The room is never left dark while some chain would work.
 6. Lit and dark minutes add up to the whole day.
+7. No beam passes through a mirror, however that's turned within its limits.
+8. A mirror never takes light that it couldn't touch within its limits, beyond a millimetre or two.
 
 ## Other rules
+- Every mount is built. The timetable names the mirrors that never work, so that the architect can
+  take them out and run again.
+- A mirror that's at neither end of a stretch of beam stops the light that it would touch at some
+  turn within its limits, with its front or its back, whether it's idle or at work elsewhere in the
+  chain. That goes for direct sun too. One with no swivel shades just where it stands.
+- The animation shows the beams that the timetable counts. The sunshine behind them, in the
+  courtyard's air, is shaded by each mirror only as it stands in that minute.
+- The day has 1,440 minutes. Those outside the sun's table are dark.
+- A mirror's limits are angles only. It can reach any angle in its range within a minute.
+- The margin is a percentage of the light that the working chain brings in at the window in that
+  same minute.
 - One chain has the job at a time, and only its light is counted. Direct sun competes as a chain
   with no mirrors, and is drawn in the room even when it doesn't have the job.
 - Among equally bright chains, a new job goes to the one with the fewest mirrors, and then to the one

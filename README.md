@@ -39,13 +39,16 @@ with y upward. Angles are in degrees: 0 is to the right, 90 is up and 180 is to 
 | `buildings` | Each has a `name` and an `outline` of corners. They may overlap. Draw the ground as one. |
 | `room` | An outline, which is hollowed out of the buildings. |
 | `window` | Its two ends, on a side of the room that meets the open air. If it slopes, make them corners of the room and of the building. |
-| `mirrors` | Each has a `name`, a pivot `at`, a `width`, the way it `faces` at rest, how far it can `swivel` to either side, and a `reflectivity` (0.9 if left out). It needs a clear circle as wide as itself. |
+| `mirrors` | Each has a `name`, a pivot `at`, a `width`, the way it `faces` at rest, how far it can `swivel` to either side, and a `reflectivity` (0.9 if left out). It needs a clear circle as wide as itself, and shades other beams wherever it can swing to. |
 | `sun` | Two or more of `time` and `angle`, in order. The sun moves evenly between them. |
 
 ## What's proved
 - **Aiming.** A mirror is only aimed within its limits, with the light arriving and leaving at its
   front, at equal angles. It's only given up on when no turn would do. Working out the directions
   that it's given is only tested.
+- **A mirror's reach.** The angle found for its shadow is the squarest to the beam that it can turn
+  within its limits, with its front or its back. Making a shadow from that angle, and so keeping
+  beams clear of mirrors, is only tested.
 - **Between jobs,** a mirror stays within its limits, and is in place when it's next needed. That
   the jobs themselves are within the limits is checked again on every run.
 - **Handovers.** At each minute's choice, a chain is kept exactly until it fails or is beaten by the
@@ -62,5 +65,7 @@ has no point in common with a wall. Turning outlines into walls is only tested.
 
 ## What's only tested
 On generated courtyards, beams are compared with a plain ray tracer, the search with trying every
-chain, and whole days with the handover rule. The sunshine in the courtyard and the light inside
-the room are compared with single rays. The scene's reader and the SVG are tested too.
+chain, and whole days with the handover rule. The tracer turns each mirror through its limits, to
+see that it takes the light that it could touch, and at most 2 mm more. The sunshine in the
+courtyard and the light inside the room are compared with single rays. The scene's reader and the
+SVG are tested too.
