@@ -101,6 +101,8 @@ proof fn means_differ(patch: Patch, wall: Segment, axis: Axis, gap: Int, w: Weig
 
   if is_shared_point(patch, wall, w) {
     prove w.a * a + w.b * b + w.c * c + w.d * d == w.from * from + w.to * to
+
+    // No corner measures more than `gap`, so nor does their mean.
     prove w.a * a + w.b * b + w.c * c + w.d * d <= (w.a + w.b + w.c + w.d) * gap
 
     // So the one point would measure both at most `gap` and more than it.
