@@ -36,8 +36,9 @@ None.
   brackets take none of it.
 - A minute is judged by the sun at its start. The sun is down on the horizon, and from the last time
   in its table on.
-- Lengths are rounded to millimetres, and a beam keeps a millimetre or two from every edge. Places
-  are within 10 km of the origin, and a mirror is at least 1 cm wide.
+- Lengths are rounded to millimetres, and a beam keeps a millimetre or two from every edge. It also
+  avoids glass that has a wall within a millimetre behind it, as in a sharp corner of the room.
+- Places are within 10 km of the origin, and a mirror is at least 1 cm wide.
 - Mirrors start the day at rest. An idle one stays put until 20 minutes before its next job.
 - The animation loops from 20 minutes before sunrise to 20 after sunset. A viewer that can't animate
   shows the brightest minute.

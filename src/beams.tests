@@ -1,6 +1,7 @@
 import ./chains { Network }
 import ./samples { box, crowded_yard, mirror, random_yard, yard }
 import ./scene { Mirror }
+import ./sites { Layout }
 
 test "a beam lands on the tilted mirror, and then on the window" {
   beam = trace(yard([mirror("a", -4.0, 2.0)]), [0], angles.right_angle) else panic("it works")
@@ -32,10 +33,12 @@ fn distance_to(start: Vector, heading: Vector, from: Vector, to: Vector) -> F64 
   if distance > 0.0 and 0.0 <= share <= 1.0 { distance } else { F64.infinity() }
 }
 
-// Tries a mirror's two tips at each of its limits, and at every degree or less between them.
+// Tries a mirror's two tips at each of its limits, and at every degree or less between them. A
+// large mirror gets smaller steps, so that they miss at most 0.1 mm of its reach.
 fn at_some_turn(glass: Mirror, is_wanted: fn(Vector, Vector) -> Bool) -> Bool {
   limit = glass.swivel.limit
-  steps = 2 * limit / angles.degree + 1
+  stride = min(angles.from_degrees((0.8 / glass.radius).sqrt().to_degrees()), angles.degree)
+  steps = 2 * limit / stride + 1
   for step in 0..=steps {
     normal = angles.direction(glass.swivel.rest - limit + 2 * limit * step / steps)
     tip = plane.left_of(normal) * glass.radius
@@ -76,7 +79,7 @@ fn arrives(scene: Scene, chain: Chain, turns: [Turn], sun: Bearing, offset: F64)
     scene.window.middle()
   }
 
-  var start = aim - heading * 100_000.0 + plane.left_of(heading) * offset
+  var start = aim - heading * 100_000_000.0 + plane.left_of(heading) * offset
   for at, index in chain {
     glass = scene.mirrors[index]
     normal = angles.direction(glass.swivel.rest + turns[at])
@@ -184,5 +187,71 @@ test "no beam that's drawn touches a mirror, however that's turned" (seed: u64) 
         }
       }
     }
+  }
+}
+
+// A beam keeps clear of a wall that's within a millimetre of the glass, even behind it, where a
+// ray would slip past. This looks for one where the rays within 3 mm of this one land.
+fn lands_by_a_wall(scene: Scene, heading: Vector, offset: F64) -> Bool {
+  step = plane.left_of(scene.inward()) / heading.dot(scene.inward())
+  landings = [-3.0, 0.0, 3.0].map(shift => scene.window.middle() + step * (offset + shift))
+  scene.walls.any(
+    wall => landings.any(place => wall.distance(place) <= 1.0)
+      or [wall.from.vector(), wall.to.vector()].any(
+        corner => scene.window.distance(corner) <= 1.0
+          and (heading.cross(corner - scene.window.middle()) - offset).abs() <= 3.0
+      )
+  )
+}
+
+// Tries rays all across the window's breadth, and at each millimetre near the edge of a strip.
+fn expect_sampled_rays_agree(scene: Scene, chain: Chain, sun: Bearing, beam: Beam) {
+  lit = if chain.size % 2 == 0 { beam.entering } else { beam.entering.flipped() }
+  breadth = scene.window.length().to_int_clamped(0, 1 << 30)
+  var cells = List.filled_by(41, step => breadth * (step - 20) / 40)
+  for lane in lit.strips {
+    cells.extend([lane.low - 1, lane.low, lane.high - 1, lane.high])
+  }
+
+  for cell in cells {
+    if lit.strips.any(lane => lane.low <= cell < lane.high) {
+      expect arrives(scene, chain, beam.turns, sun, F64(cell) + 0.5)
+    } else if not lands_by_a_wall(
+      scene,
+      beam.heading,
+      (F64(cell) + 0.5) * (-1.0).powi(chain.size),
+    ) {
+      expect [0, -1, 1, -2, 2, -3, 3].any(
+        shift => not arrives(scene, chain, beam.turns, sun, F64(cell + shift) + 0.5)
+      )
+    }
+  }
+}
+
+test "a beam is the rays that arrive, whatever the window and the mirrors are like" (
+  layout: Layout,
+  seed: u64,
+  exact: SunUp,
+  is_round: Bool,
+) {
+  site = sites.generate(layout, seed)
+  scene = site.scene()
+  sun = sun_of(exact, is_round)
+  network = Network(scene, [sun], max_mirrors: 8, minimum: 1)
+  for index, light in network.lights(scene, sun) {
+    chain = network.chain(index)
+    beam = trace(scene, chain, sun) else {
+      expect light == 0
+      continue
+    }
+
+    var share = F64(beam.entering.width()) / site.window.length()
+    for used in chain { share *= site.mounts[used].reflectivity }
+    expect (F64(light) - share * 1e6).abs() < 0.501
+    expect_sampled_rays_agree(scene, chain, sun, beam)
+  }
+
+  for chain in short_chains(scene) {
+    if trace(scene, chain, sun) is some(beam) { expect_sampled_rays_agree(scene, chain, sun, beam) }
   }
 }

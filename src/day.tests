@@ -1,4 +1,5 @@
 import ./samples { mirror, random_yard, yard }
+import ./sites
 
 fn handovers(day: Day) -> Int {
   day.count(slot => slot.duty is some(duty) and duty.cause != :kept)
@@ -65,4 +66,21 @@ test "all day, a chain is kept until it fails or is beaten, and no light is pass
 fn light_of(scene: Scene, chain: Chain, bearing: Bearing) -> Int {
   beam = beams.trace(scene, chain, bearing) else return 0
   beam.entering.width() * 1000 * 9.pow(chain.size) / 10.pow(chain.size)
+}
+
+// A generator that seldom let light in would leave the tests that use it with nothing to look at.
+test "the generated sites are lit through every kind of window, and by chains of every length" {
+  var inward = Set<(Int, Int)>(), lengths = Set<Int>()
+  for seed in u64(0)..30 {
+    scene = sites.generate(if seed % 2 == 0 { :court } else { :maze }, seed).scene()
+    for slot in plan(scene, Policy { minimum: 1000, margin: 1000 }, 8) {
+      duty = slot.duty else continue
+      (from, to) = (scene.window.from, scene.window.to)
+      inward.add(((from.y - to.y).sign(), (to.x - from.x).sign()))
+      lengths.add(duty.chain.size)
+    }
+  }
+
+  expect inward.keys().sorted() == [(-1, -1), (-1, 0), (-1, 1), (0, -1), (1, -1), (1, 0), (1, 1)]
+  expect lengths.keys().sorted() == [0, 1, 2, 3, 4, 5, 6, 7]
 }
