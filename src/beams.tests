@@ -255,3 +255,23 @@ test "a beam is the rays that arrive, whatever the window and the mirrors are li
     if trace(scene, chain, sun) is some(beam) { expect_sampled_rays_agree(scene, chain, sun, beam) }
   }
 }
+
+test "a beam stays in the open air, going by the outlines as they were given" (
+  layout: Layout,
+  seed: u64,
+) {
+  site = sites.generate(layout, seed)
+  scene = site.scene()
+  masonry = site.masonry()
+  suns = List.filled_by(11, step => sun_of(step + 1, is_round: true))
+  network = Network(scene, suns, max_mirrors: 8, minimum: 1)
+  for sun in suns {
+    for index in 0..network.lights(scene, sun).size {
+      beam = trace(scene, network.chain(index), sun) else continue
+      for patch in beam.patches {
+        expect masonry.all(side => patch.misses(side))
+        expect site.is_outdoors((patch.start.middle() + patch.end.middle()) / 2.0)
+      }
+    }
+  }
+}

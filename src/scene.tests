@@ -1,4 +1,5 @@
 import ./samples { box, mirror, yard, yard_json }
+import ./sites { Layout }
 
 fn refusal(source: Str) -> Text {
   _ = read(source) catch e { return e.message }
@@ -56,4 +57,19 @@ test "a bad field is named" {
   expect refusal(source.replace("-3", each("1e9", `"NaN"`))).contains("mirrors[0].at[0]")
   expect refusal(source.replace("18:00", "25:00")).contains("must be a time from 00:00 to 24:00")
   expect refusal(source.replace(`"a"`, `"a\n"`)).contains("can't have control characters")
+}
+
+// A wall too few would let light through, and one too many would take light for nothing.
+test "the walls are the outlines as they were given, less the window" (layout: Layout, seed: u64) {
+  site = sites.generate(layout, seed)
+  scene = site.scene()
+  masonry = site.masonry()
+  expect masonry.all(piece => scene.walls.any(wall => is_part_of(piece, wall)))
+  expect (scene.walls.sum(wall => wall.length()) - masonry.sum(piece => piece.length())).abs()
+    < 1e-6
+  expect sites.is_inside(site.room, site.window.middle() + scene.inward())
+}
+
+fn is_part_of(piece: Segment, wall: Segment) -> Bool {
+  wall.distance(piece.from.vector()) < 1e-6 and wall.distance(piece.to.vector()) < 1e-6
 }

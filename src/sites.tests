@@ -1,6 +1,7 @@
 // Generated scenes with every kind of window, overlapping buildings, odd rooms and unlike mirrors.
 // A Site is what the architect gave, so a test can judge by it and not by what was read from it.
 import random { Rng }
+import vectors { Vec2 }
 import ./plane { Point, Segment }
 import ./scene { Scene }
 import ./sun { Time }
@@ -191,4 +192,38 @@ pub fn generate(layout: Layout, seed: u64) -> Site {
     :court => court(seed)
     :maze => maze(seed)
   }
+}
+
+// Counts the sides that cross a line going up from the place.
+pub fn is_inside(corners: [Point], place: Vec2<F64>) -> Bool {
+  crossed = sides(corners).count(side => {
+    (from, to) = (side.from.vector() - place, side.to.vector() - place)
+    (from.x > 0.0) != (to.x > 0.0) and (from.cross(to) < 0.0) == (to.x > 0.0)
+  })
+
+  crossed % 2 == 1
+}
+
+pub fn sides(corners: [Point]) -> List<Segment> {
+  List.filled_by(corners.size, i => Segment {
+    from: corners[i],
+    to: corners[(i + 1) % corners.size],
+  })
+}
+
+// Returns the sides of the room and the buildings, in pieces, without those that are glass.
+pub fn Site.masonry(self) -> List<Segment> {
+  (@buildings + [@room]).flat_map(corners => sides(corners)).flat_map(side => {
+    var stops: List<Point> = [side.from, side.to]
+    stops.extend([@window.from, @window.to].filter(end => side.distance(end.vector()) < 1e-6))
+    stops.sort_by(stop => (stop.x, stop.y))
+    stops.dedup()
+    List
+      .filled_by(stops.size - 1, i => Segment { from: stops[i], to: stops[i + 1] })
+      .filter(piece => [piece.from, piece.to].any(end => @window.distance(end.vector()) > 1e-6))
+  })
+}
+
+pub fn Site.is_outdoors(self, place: Vec2<F64>) -> Bool {
+  not is_inside(@room, place) and not @buildings.any(corners => is_inside(corners, place))
 }
