@@ -27,6 +27,12 @@ data Limits { length: Int, minimum: Light, used_once: Set<Size> }
 // Routes, by their first two stops.
 type Rivals = Map<(Size, Target), List<Route>>
 
+// Routes, by their first mirror and how many they have.
+type Endings = Map<(Size, Size), List<Route>>
+
+// The first of the routes that bring the most light from one sun.
+data Winner { sun: Bearing, chain: Chain, light: Light }
+
 fn light_of(scene: Scene, open: Lanes, gain: F64) -> Light {
   (F64(open.width()) * gain / scene.window.length() * 1e6).round().to_int(0, 1_000_000)
     else panic("a beam is no wider than the window")
@@ -42,13 +48,14 @@ fn Route.outdoes(self, other: Route) -> Bool {
   @chain.size <= other.chain.size and @gain >= other.gain and @open.covers(other.open)
 }
 
-// A mirror can't face two ways at once, so a route that comes back to one is no use.
-fn Route.repeated(self) -> List<Size> {
-  @chain.filter(index => @chain.count(other => other == index) > 1)
+// A mirror can't face two ways at once, so a chain that comes back to one is no use.
+fn repeated(chain: Chain) -> List<Size> {
+  chain.filter(index => chain.count(other => other == index) > 1)
 }
 
 // Finds chains of up to `max_mirrors` different mirrors. For each of `suns`, the brightest chain
-// there is will be among them, if it brings at least `minimum`.
+// there is will be among them, if it brings at least `minimum`. If several tie, the one that should
+// get the job will be, and will come before the others.
 //
 // Keeping track of which mirrors a route has used makes the search exponential, and a route that
 // comes back to a mirror is seldom the brightest. So the search allows that at first, and starts
@@ -65,21 +72,85 @@ pub fn Network.new(scene: Scene, suns: [Bearing], max_mirrors: Int, minimum: Lig
 
   var network = Network { legs, routes: [] }
   var limits = Limits { length: min(max_mirrors, count), minimum, used_once: Set() }
+  var winners = List<Winner>()
   loop {
     network.routes = network.search(scene, limits)
-    repeated = suns.flat_map(sun => network.repeated_by_brightest(scene, sun, minimum))
-    if repeated.is_empty() { break }
-    limits.used_once.extend(repeated)
+    winners = suns.map(sun => network.winner(scene, sun)).filter(winner => winner.light >= minimum)
+    reused = winners.flat_map(winner => repeated(winner.chain))
+    if reused.is_empty() { break }
+    limits.used_once.extend(reused)
   }
 
-  network.routes.retain(route => route.repeated().is_empty())
+  network.routes.append(network.tie_winners(scene, winners))
+  network.routes.retain(route => repeated(route.chain).is_empty())
+  network.routes.sort_by(route => (route.chain.size, route.chain[..]))
+  network.routes.dedup_by(route => copy route.chain)
   network
 }
 
-fn Network.repeated_by_brightest(self, scene: Scene, sun: Bearing, minimum: Light) -> List<Size> {
+fn Network.winner(self, scene: Scene, sun: Bearing) -> Winner {
   lights = @lights(scene, sun)
   best = lights.find_max_by(light => light) else panic("direct sun is always a route")
-  if lights[best] >= minimum { @routes[best].repeated() } else { [] }
+  Winner { sun, chain: @routes[best].chain, light: lights[best] }
+}
+
+// A route that was outdone can still tie with a winner, when the light that they're fed is narrow,
+// and its mirrors may come first in the scene. Keeping every such route would slow the search
+// several times over, so this finds the few that matter again.
+fn Network.tie_winners(self, scene: Scene, winners: [Winner]) -> List<Route> {
+  var endings = Endings()
+  for route in @routes {
+    if route.chain.first() is some(first) {
+      endings.get_or_insert((first, route.chain.size), []).push(route)
+    }
+  }
+
+  // Rivals share their first two stops, so a route of one or two mirrors has none as short.
+  winners.filter(winner => winner.chain.size > 2).map(winner => {
+    first = winner.chain[0]
+    @first_to_tie(
+      scene,
+      endings,
+      winner,
+      [first],
+      optics.leg(scene, :sun(winner.sun), :mirror(first)),
+    ) else panic("a winner ties with itself")
+  })
+}
+
+// Finds the first chain that begins with `start` and ties with the winner, and returns its route
+// from the last mirror of `start`. `arriving` has the light that gets as far as that mirror.
+fn Network.first_to_tie(
+  self,
+  scene: Scene,
+  endings: Endings,
+  winner: Winner,
+  start: Chain,
+  arriving: Leg,
+) -> Route? {
+  last = start[start.size - 1]
+
+  // If no ending that the search kept can tie, nor can one that it dropped.
+  kept = try endings.get((last, Size(winner.chain.size - start.size + 1)))
+  ending = try kept.first_where(route => {
+    var gain = route.gain
+    for at in reverse 0..start.size - 1 { gain *= scene.mirrors[start[at]].reflectivity }
+    if light_of(scene, route.open, gain) < winner.light { return false }
+    light_of(scene, @passing(scene, arriving, route) else return false, gain) >= winner.light
+  })
+
+  if start.size == winner.chain.size { return ending }
+  for next, leaving in @legs[last] {
+    if leaving.open.strips.is_empty() or start.has(next) { continue }
+    bounce = optics.bounce(scene.mirrors[last], arriving, leaving) else continue
+    open = arriving.open.overlap(bounce.caught).flipped().overlap(leaving.open)
+    if @first_to_tie(scene, endings, winner, copy start + [next], Leg { ..leaving, open })
+        is some(rest) {
+      return @fed_from(scene, last, rest)
+    }
+  }
+
+  none
 }
 
 fn Network.search(self, scene: Scene, limits: Limits) -> List<Route> {
@@ -126,14 +197,18 @@ fn admit(edit found: Rivals, route: Route, used_once: Set<Size>) -> Bool {
 fn Network.extensions(self, scene: Scene, route: Route, used_once: Set<Size>) -> List<Route> {
   first = route.chain[0]
   var longer = List<Route>()
-  for previous, mirror in scene.mirrors {
+  for previous in 0..scene.mirrors.size {
     if previous == first or (used_once.has(previous) and route.chain.has(previous)) { continue }
-    open = @passing(scene, @legs[previous][first], route) else continue
-    chain = [previous] + copy route.chain
-    longer.push(Route { chain, open, gain: route.gain * mirror.reflectivity })
+    longer.push(@fed_from(scene, previous, route) else continue)
   }
 
   longer
+}
+
+fn Network.fed_from(self, scene: Scene, previous: Size, route: Route) -> Route? {
+  open = try @passing(scene, @legs[previous][route.chain[0]], route)
+  chain = [previous] + copy route.chain
+  Route { chain, open, gain: route.gain * scene.mirrors[previous].reflectivity }
 }
 
 fn Network.first_leg(self, route: Route) -> read Leg {

@@ -1,5 +1,7 @@
 import ./samples { mirror, random_yard, yard }
-import ./sites
+import ./lanes { Lanes }
+import ./optics { Leg }
+import ./sites { Layout }
 
 fn handovers(day: Day) -> Int {
   day.count(slot => slot.duty is some(duty) and duty.cause != :kept)
@@ -83,4 +85,90 @@ test "the generated sites are lit through every kind of window, and by chains of
 
   expect inward.keys().sorted() == [(-1, -1), (-1, 0), (-1, 1), (0, -1), (1, -1), (1, 0), (1, 1)]
   expect lengths.keys().sorted() == [0, 1, 2, 3, 4, 5, 6, 7]
+}
+
+// The rest is a model of the whole day, written from NOTES.md. It has no search and no Policy, and
+// just follows the sun forward down every chain there is.
+data Offer { chain: Chain, light: Int }
+
+// `open` is what's left of the light on `arriving`, which ends at the chain's last mirror.
+fn follow(scene: Scene, chain: Chain, arriving: Leg, open: Lanes, most: Int) -> List<Offer> {
+  var offers = List<Offer>()
+  if open.width() == 0 or chain.size > most { return offers }
+  last = chain[chain.size - 1]
+  for next in 0..scene.mirrors.size {
+    if next != last and chain.has(next) { continue }
+    leaving = optics.leg(scene, :mirror(last), if next == last { :window } else { :mirror(next) })
+    bounce = optics.bounce(scene.mirrors[last], arriving, leaving) else continue
+    left = open.overlap(bounce.caught).flipped().overlap(leaving.open)
+    if next == last {
+      offers.push(offer(scene, chain, left))
+    } else {
+      offers.append(follow(scene, chain + [next], leaving, left, most))
+    }
+  }
+
+  offers
+}
+
+fn offer(scene: Scene, chain: Chain, open: Lanes) -> Offer {
+  var gain = 1.0
+  for _, index in reverse chain { gain *= scene.mirrors[index].reflectivity }
+  share = F64(open.width()) * gain / scene.window.length()
+  Offer { chain, light: (share * 1e6).round().to_int() else panic("it's finite") }
+}
+
+// Brightest first, then by fewest mirrors, and then by their order in the scene.
+fn all_offers(scene: Scene, bearing: Bearing, most: Int) -> List<Offer> {
+  var offers: List<Offer> = [offer(scene, [], optics.leg(scene, :sun(bearing), :window).open)]
+  for first in 0..scene.mirrors.size {
+    sunbeam = optics.leg(scene, :sun(bearing), :mirror(first))
+    offers.append(follow(scene, [first], sunbeam, sunbeam.open, most))
+  }
+
+  offers.sorted_by(each => (-each.light, each.chain.size, each.chain[..]))
+}
+
+fn expect_model_day(scene: Scene, minimum: Light, margin_percent: Percent?, most: Int) {
+  margin = margin_percent else 0
+  var before: Chain? = none
+  for minute, slot in plan(scene, Policy { minimum, margin: margin * 100 }, most) {
+    expect slot.sun == sun.bearing_at(scene.sun, minute)
+    offers = if slot.sun is some(bearing) { all_offers(scene, bearing, most) } else { [] }
+    working = offers.filter(each => each.light >= minimum)
+    best = working.first() else {
+      expect slot.duty is none
+      before = none
+      continue
+    }
+
+    (expected, cause) = match working.first_where(each => each.chain == before) {
+      none if before is none => (copy best, Cause.ended_darkness)
+      none => (copy best, Cause.replaced_failed)
+      some(held) if best.light > held.light and best.light * 100 >= held.light * (100 + margin) =>
+        (copy best, Cause.beat_margin)
+      some(held) => (copy held, Cause.kept)
+    }
+
+    expect slot.duty.map(duty => (Offer { chain: duty.chain, light: duty.light }, duty.cause))
+      == (expected, cause)
+    before = expected.chain
+  }
+}
+
+type Most = Int where 0 <= it <= 7
+
+test "a whole day goes just as it would if every chain were tried at every minute" (
+  layout: Layout,
+  seed: u64,
+  least: Percent?,
+  margin: Percent?,
+  most: Most?,
+) {
+  minimum = least.map(percent => percent * 5000) else 1
+  expect_model_day(sites.generate(layout, seed).scene(), minimum, margin, most else 12)
+}
+
+test "a tie goes to the mirrors that come first, even if the other chain could carry more" {
+  expect_model_day(sites.maze(29).scene(), minimum: 1, margin_percent: none, most: 12)
 }
