@@ -34,13 +34,13 @@ pub fn Segment.nearest(self, place: Vec2<F64>) -> Vec2<F64> {
 pub fn Segment.distance(self, place: Vec2<F64>) -> F64 { (@nearest(place) - place).length() }
 
 // A direction to measure along. It needn't have unit length.
-type Span = Int where -1_000_000_000 <= it <= 1_000_000_000
-data Axis { x: Span, y: Span }
+pub type Span = Int where -1_000_000_000 <= it <= 1_000_000_000
+pub data Axis { x: Span, y: Span }
 
-fn Axis.measure(self, point: Point) -> Int { @x * point.x + @y * point.y }
+pub fn Axis.measure(self, point: Point) -> Int { @x * point.x + @y * point.y }
 
-fn along(from: Point, to: Point) -> Axis { Axis { x: to.x - from.x, y: to.y - from.y } }
-fn across(from: Point, to: Point) -> Axis { Axis { x: from.y - to.y, y: to.x - from.x } }
+pub fn along(from: Point, to: Point) -> Axis { Axis { x: to.x - from.x, y: to.y - from.y } }
+pub fn across(from: Point, to: Point) -> Axis { Axis { x: from.y - to.y, y: to.x - from.x } }
 
 // Weights that pick out one point of a patch, as a mean of its four corners, and one point of a
 // wall, as a mean of its two ends.

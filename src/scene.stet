@@ -5,6 +5,7 @@ import ./angles { Swivel, Turn }
 import ./outlines { Outline }
 import ./plane { Point, Segment }
 import ./sun { SunPath }
+import ./sweeps { Sweep }
 
 // The file, in metres and degrees.
 type Metres = F64 where -10_000.0 <= it <= 10_000.0, "must be within 10,000 metres of 0"
@@ -41,7 +42,14 @@ data SceneFile is Json {
 pub data Building { name: Text, outline: Outline }
 
 // A flat mirror that turns about its middle. `radius` is half its width, in millimetres.
-pub data Mirror { name: Text, pivot: Point, radius: F64, swivel: Swivel, reflectivity: F64 }
+pub data Mirror {
+  name: Text,
+  pivot: Point,
+  radius: F64,
+  swivel: Swivel,
+  sweep: Sweep,
+  reflectivity: F64,
+}
 
 // Returns the unit vector that points straight out of the mirror's front.
 pub fn Mirror.normal(self, turn: Turn) -> Vec2<F64> { angles.direction(@swivel.rest + turn) }
@@ -93,14 +101,19 @@ fn outline_of(name: Str, places: [Place]) -> Outline {
 }
 
 fn mirror_of(entry: MirrorEntry) -> Mirror {
+  pivot = point_of(entry.at)
+  width = (entry.width * 1000.0).round().to_int() else panic("its range is checked")
+  swivel = Swivel {
+    rest: angles.bearing(angles.from_degrees(entry.faces)),
+    limit: angles.from_degrees(entry.swivel),
+  }
+
   Mirror {
     name: entry.name,
-    pivot: point_of(entry.at),
-    radius: (entry.width * 1000.0).round() / 2.0,
-    swivel: Swivel {
-      rest: angles.bearing(angles.from_degrees(entry.faces)),
-      limit: angles.from_degrees(entry.swivel),
-    },
+    pivot,
+    radius: F64(width) / 2.0,
+    swivel,
+    sweep: Sweep(pivot, width, swivel),
     reflectivity: entry.reflectivity,
   }
 }
