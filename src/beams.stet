@@ -1,5 +1,5 @@
 // Traces one chain's beam from the sun to the window, as patches that are checked against the
-// walls.
+// walls and the mirrors.
 import vectors { Vec2 }
 import ./angles { Bearing, Turn }
 import ./chains { Chain }
@@ -7,31 +7,63 @@ import ./lanes { Lanes }
 import ./optics { Leg }
 import ./plane { Patch, Point, Segment }
 import ./scene { Scene }
+import ./sweeps
+
+// One strip of a beam from the sky to the window, with a patch for each leg.
+pub type Ribbon = List<Patch>
 
 // Only the light that gets all the way to the window is part of a beam.
 pub type Beam {
   pub readonly turns: List<Turn>,  // One for each mirror of the chain.
-  pub readonly patches: List<Patch>,
+  pub readonly ribbons: List<Ribbon>,
   pub readonly heading: Vec2<F64>,  // Its direction as it enters the room.
   pub readonly entering: Lanes,     // Its strips there, about the window's middle.
+}
+
+// Leg 0 runs from the sky to the chain's first mirror, and the last one ends at the window.
+spec fn is_at_an_end(chain: Chain, leg: Int, mirror: Int) -> Bool {
+  (0 < leg <= chain.size and chain[leg - 1] == mirror)
+    or (0 <= leg < chain.size and chain[leg] == mirror)
+}
+
+// The patch touches no wall, and no mirror could turn into it but the two that it runs between.
+spec fn is_clear(scene: Scene, chain: Chain, leg: Int, patch: Patch) -> Bool {
+  (every wall in scene.walls { plane.never_meet(patch, wall) })
+    and every index, mirror in scene.mirrors {
+      is_at_an_end(chain, leg, index) or sweeps.never_touches(mirror.sweep, patch)
+    }
 }
 
 // Returns none if one of the chain's mirrors can't be aimed.
 pub fn trace(scene: Scene, chain: Chain, sun: Bearing) -> Beam? {
   claim if result is some(beam) {
-    every patch in beam.patches {
-      every wall in scene.walls { plane.never_meet(patch, wall) }
+    every ribbon in beam.ribbons {
+      every leg, patch in ribbon { is_clear(scene, chain, leg, patch) }
     }
   }
 
   beam = try propose(scene, chain, sun)
-  for patch in beam.patches {
-    for wall in scene.walls {
-      if not patch.misses(wall) { panic("the optics keep a beam clear of every wall") }
-    }
+  if not beam.ribbons.all(ribbon => passes_check(scene, chain, ribbon)) {
+    panic("the optics keep a beam clear of every wall and mirror")
   }
 
   beam
+}
+
+fn passes_check(scene: Scene, chain: Chain, ribbon: Ribbon) -> Bool {
+  claim if result {
+    every leg, patch in ribbon { is_clear(scene, chain, leg, patch) }
+  }
+
+  for leg, patch in ribbon {
+    if not scene.walls.all(wall => patch.misses(wall)) { return false }
+    for index, mirror in scene.mirrors {
+      if chain.get(leg - 1) == index or chain.get(leg) == index { continue }
+      if not mirror.sweep.misses(patch) { return false }
+    }
+  }
+
+  true
 }
 
 fn propose(scene: Scene, chain: Chain, sun: Bearing) -> Beam? {
@@ -53,21 +85,18 @@ fn propose(scene: Scene, chain: Chain, sun: Bearing) -> Beam? {
   }
 
   normals.push(scene.inward())
-  var patches = List<Patch>()
-  for lane in open.strips {
+  ribbons = open.strips.map(lane => {
     // `open` is as the last leg sees it, and each mirror before that swapped left and right.
     left = if chain.size % 2 == 0 { 1.0 } else { -1.0 }
     one_edge = follow_ray(scene, legs, normals, left * F64(lane.low))
     other_edge = follow_ray(scene, legs, normals, left * F64(lane.high))
-    for at in 0..legs.size {
-      patches.push(Patch {
-        start: Segment { from: one_edge[at], to: other_edge[at] },
-        end: Segment { from: one_edge[at + 1], to: other_edge[at + 1] },
-      })
-    }
-  }
+    List.filled_by(legs.size, at => Patch {
+      start: Segment { from: one_edge[at], to: other_edge[at] },
+      end: Segment { from: one_edge[at + 1], to: other_edge[at + 1] },
+    })
+  })
 
-  Beam { turns, patches, heading: legs[chain.size].heading, entering: open }
+  Beam { turns, ribbons, heading: legs[chain.size].heading, entering: open }
 }
 
 // Follows the ray that starts this far left of the centre line. Returns a point of it in the sky,

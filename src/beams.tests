@@ -8,18 +8,32 @@ test "a beam lands on the tilted mirror, and then on the window" {
   on_mirror = Segment { from: Point { x: -3648, y: 1648 }, to: Point { x: -4352, y: 2352 } }
   on_window = Segment { from: Point { x: 0, y: 1648 }, to: Point { x: 0, y: 2352 } }
   expect beam.turns == [45 * angles.degree]
-  expect beam.patches.size == 2 and beam.patches[0].end == on_mirror
-  expect beam.patches[1] == Patch { start: on_mirror, end: on_window }
+  expect beam.ribbons.map(ribbon => ribbon.size) == [2] and beam.ribbons[0][0].end == on_mirror
+  expect beam.ribbons[0][1] == Patch { start: on_mirror, end: on_window }
 }
 
 test "a beam passes on both sides of a rail" {
   scene = yard([mirror("a", -4.0, 2.0)], [box(-2.0, 2.1, -1.0, 2.2)])
-  expect trace(scene, [0], angles.right_angle)?.patches.size == 4
+  expect trace(scene, [0], angles.right_angle)?.ribbons.map(ribbon => ribbon.size) == [2, 2]
 }
 
 test "there's no beam if the mirror would have to use its back" {
   scene = yard([mirror("a", -4.0, 2.0, faces: 225, swivel: 90)])
   expect trace(scene, [0], angles.right_angle) is none
+}
+
+test "the check refuses a beam that was traced without a wall or a mirror that's in its way" {
+  a = mirror("a", -4.0, 2.0)
+  beam = trace(yard([a]), [0], angles.right_angle) else panic("it works")
+  for (scene, is_allowed) in [
+    (yard([a], [box(-2.0, 2.352, -1.0, 3.0)]), false),
+    (yard([a], [box(-2.0, 2.353, -1.0, 3.0)]), true),
+    (yard([a, mirror("b", -2.0, 2.85)]), false),
+    (yard([a, mirror("b", -2.0, 2.85, faces: 90, swivel: 80)]), true),
+    (yard([a, mirror("b", -4.0, 9.0, faces: 0, swivel: 0)]), false),
+  ] {
+    expect passes_check(scene, [0], beam.ribbons[0]) == is_allowed
+  }
 }
 
 // The rest is a plain ray tracer that shares no geometry with the optics.
@@ -174,7 +188,7 @@ test "no beam that's drawn touches a mirror, however that's turned" (seed: u64) 
       if light == 0 { continue }
       chain = network.chain(index)
       beam = trace(scene, chain, sun) else panic("a chain that brings light can be aimed")
-      for at, patch in beam.patches {
+      for at, patch in beam.ribbons.flat_map(ribbon => copy ribbon) {
         leg = at % (chain.size + 1)
         fine = Patch {
           start: in_microns(patch.start.from.vector(), patch.start.to.vector()),
@@ -268,7 +282,7 @@ test "a beam stays in the open air, going by the outlines as they were given" (
   for sun in suns {
     for index in 0..network.lights(scene, sun).size {
       beam = trace(scene, network.chain(index), sun) else continue
-      for patch in beam.patches {
+      for patch in beam.ribbons.flat_map(ribbon => copy ribbon) {
         expect masonry.all(side => patch.misses(side))
         expect site.is_outdoors((patch.start.middle() + patch.end.middle()) / 2.0)
       }

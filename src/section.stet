@@ -104,9 +104,11 @@ fn draw_beams(planned: Day, film: Film) -> List<Html> {
 fn legs_of(slot: Slot, parity: Int) -> List<List<Point>> {
   duty = slot.duty else return []
   var polygons = List<List<Point>>()
-  for at, patch in duty.beam.patches {
-    if at % (duty.chain.size + 1) % 2 != parity { continue }
-    polygons.push([patch.start.from, patch.start.to, patch.end.to, patch.end.from])
+  for ribbon in duty.beam.ribbons {
+    for leg, patch in ribbon {
+      if leg % 2 != parity { continue }
+      polygons.push([patch.start.from, patch.start.to, patch.end.to, patch.end.from])
+    }
   }
 
   polygons
