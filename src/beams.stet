@@ -7,7 +7,7 @@ import ./lanes { Lanes }
 import ./optics { Leg }
 import ./plane { Patch, Point, Segment }
 import ./scene { Scene }
-import ./sweeps
+import ./sweeps { Face }
 
 // One strip of a beam from the sky to the window, with a patch for each leg.
 pub type Ribbon = List<Patch>
@@ -34,6 +34,12 @@ spec fn is_clear(scene: Scene, chain: Chain, leg: Int, patch: Patch) -> Bool {
     }
 }
 
+spec fn is_reflected(ribbons: [Ribbon], at: Int, face: Face) -> Bool {
+  every ribbon in ribbons {
+    0 <= at < ribbon.size - 1 and sweeps.meets_front(face, ribbon[at], ribbon[at + 1])
+  }
+}
+
 // Returns none if one of the chain's mirrors can't be aimed.
 pub fn trace(scene: Scene, chain: Chain, sun: Bearing) -> Beam? {
   claim if result is some(beam) {
@@ -42,15 +48,30 @@ pub fn trace(scene: Scene, chain: Chain, sun: Bearing) -> Beam? {
     }
   }
 
+  // Each of the chain's mirrors is within its limits, and at that turn the light meets its front.
+  claim if result is some(beam) {
+    beam.turns.size == chain.size and every at, index in chain {
+      beam.turns[at].abs() <= scene.mirrors[index].swivel.limit
+        and is_reflected(beam.ribbons, at, scene.mirrors[index].face(beam.turns[at]))
+    }
+  }
+
   beam = try propose(scene, chain, sun)
-  if not beam.ribbons.all(ribbon => passes_check(scene, chain, ribbon)) {
+  if not beam.ribbons.all(ribbon => keeps_clear(scene, chain, ribbon)) {
     panic("the optics keep a beam clear of every wall and mirror")
+  }
+
+  for at, index in chain {
+    face = scene.mirrors[index].face(beam.turns[at])
+    if not beam.ribbons.all(ribbon => face.reflects(ribbon[at], ribbon[at + 1])) {
+      panic("the optics only send light to a mirror's front")
+    }
   }
 
   beam
 }
 
-fn passes_check(scene: Scene, chain: Chain, ribbon: Ribbon) -> Bool {
+fn keeps_clear(scene: Scene, chain: Chain, ribbon: Ribbon) -> Bool {
   claim if result {
     every leg, patch in ribbon { is_clear(scene, chain, leg, patch) }
   }
@@ -67,6 +88,11 @@ fn passes_check(scene: Scene, chain: Chain, ribbon: Ribbon) -> Bool {
 }
 
 fn propose(scene: Scene, chain: Chain, sun: Bearing) -> Beam? {
+  claim if result is some(beam) {
+    beam.turns.size == chain.size
+      and every at, index in chain { beam.turns[at].abs() <= scene.mirrors[index].swivel.limit }
+  }
+
   legs = List.filled_by(
     chain.size + 1,
     at => optics.leg(
@@ -78,6 +104,9 @@ fn propose(scene: Scene, chain: Chain, sun: Bearing) -> Beam? {
 
   var turns = List<Turn>(), normals = List<Vec2<F64>>(), open = copy legs[0].open
   for at, index in chain {
+    invariant turns.size == at
+    invariant every done in 0..at { turns[done].abs() <= scene.mirrors[chain[done]].swivel.limit }
+
     bounce = try optics.bounce(scene.mirrors[index], legs[at], legs[at + 1])
     turns.push(bounce.turn)
     normals.push(scene.mirrors[index].normal(bounce.turn))

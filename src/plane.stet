@@ -39,6 +39,13 @@ pub data Axis { x: Span, y: Span }
 
 pub fn Axis.measure(self, point: Point) -> Int { @x * point.x + @y * point.y }
 
+pub fn Patch.least_measure(self, axis: Axis) -> Int {
+  min(
+    min(axis.measure(@start.from), axis.measure(@start.to)),
+    min(axis.measure(@end.from), axis.measure(@end.to)),
+  )
+}
+
 pub fn along(from: Point, to: Point) -> Axis { Axis { x: to.x - from.x, y: to.y - from.y } }
 pub fn across(from: Point, to: Point) -> Axis { Axis { x: from.y - to.y, y: to.x - from.x } }
 

@@ -5,7 +5,7 @@ import ./angles { Swivel, Turn }
 import ./outlines { Outline }
 import ./plane { Point, Segment }
 import ./sun { SunPath }
-import ./sweeps { Sweep }
+import ./sweeps { Face, Normal, Sweep }
 
 // The file, in metres and degrees.
 type Metres = F64 where -10_000.0 <= it <= 10_000.0, "must be within 10,000 metres of 0"
@@ -53,6 +53,10 @@ pub data Mirror {
 
 // Returns the unit vector that points straight out of the mirror's front.
 pub fn Mirror.normal(self, turn: Turn) -> Vec2<F64> { angles.direction(@swivel.rest + turn) }
+
+pub fn Mirror.face(self, turn: Turn) -> Face {
+  Face { pivot: @pivot, width: @sweep.width, normal: Normal.of_angle(@swivel.rest + turn) }
+}
 
 // The optics rely on what `read` checks: every mirror is outdoors, and can turn full circle without
 // passing through a wall, the window or another mirror's circle.

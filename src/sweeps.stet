@@ -1,5 +1,5 @@
 // Exact geometry for mirrors. As plane does for walls, this module has the last word on whether a
-// patch of light could touch one.
+// patch of light could touch one, and on which side of one it falls.
 import ./angles { Swivel }
 import ./plane { Axis, Patch, Point, Span }
 
@@ -110,12 +110,7 @@ fn Sweep.is_parted_by(self, patch: Patch, axis: Axis) -> Bool {
 fn Sweep.is_before(self, patch: Patch, axis: Axis) -> Bool {
   claim if result { never_touches(self, patch) }
 
-  patch_start = min(
-    min(axis.measure(patch.start.from), axis.measure(patch.start.to)),
-    min(axis.measure(patch.end.from), axis.measure(patch.end.to)),
-  )
-
-  gap = patch_start - axis.measure(@pivot)
+  gap = patch.least_measure(axis) - axis.measure(@pivot)
   if gap <= 0 { return false }
 
   // The sweep falls short of the patch if its whole circle does. It also does if the mirror never
@@ -138,6 +133,65 @@ fn Sweep.is_before(self, patch: Patch, axis: Axis) -> Bool {
       keeps_its_side(@first, @width, axis, gap, point)
       keeps_its_side(@last, @width, axis, gap, point)
     }
+  }
+
+  true
+}
+
+// A mirror as it stands at one turn.
+pub data Face { pivot: Point, width: Width, normal: Normal }
+
+// A corner is rounded to whole millimetres, so it's on the glass if it's within one of it.
+spec fn is_on_glass(face: Face, corner: Point) -> Bool {
+  point = Offset { x: corner.x - face.pivot.x, y: corner.y - face.pivot.y, scale: 1 }
+  is_within_reach(face.width, point) and height(face.normal, point).abs() <= unit
+}
+
+// No point of the patch is behind the mirror by more than that millimetre.
+spec fn is_in_front(face: Face, patch: Patch) -> Bool {
+  every mix: Mix {
+    point = offset_of(patch, mix, face.pivot)
+    not is_mean(mix) or height(face.normal, point) >= -unit * point.scale
+  }
+}
+
+// The light comes from the mirror's front, lands on its glass, and leaves from there to its front.
+pub spec fn meets_front(face: Face, arriving: Patch, leaving: Patch) -> Bool {
+  is_in_front(face, arriving)
+    and is_on_glass(face, arriving.end.from)
+    and is_on_glass(face, arriving.end.to)
+    and leaving.start == arriving.end
+    and is_in_front(face, leaving)
+}
+
+pub fn Face.reflects(self, arriving: Patch, leaving: Patch) -> Bool {
+  claim if result { meets_front(self, arriving, leaving) }
+
+  @faces(arriving)
+    and @holds(arriving.end.from)
+    and @holds(arriving.end.to)
+    and leaving.start == arriving.end
+    and @faces(leaving)
+}
+
+fn Face.holds(self, corner: Point) -> Bool {
+  claim result == is_on_glass(self, corner)
+
+  offset = plane.along(@pivot, corner)
+  4 * (offset.x * offset.x + offset.y * offset.y) <= @width * @width
+    and @normal.dot(offset).abs() <= unit
+}
+
+fn Face.faces(self, patch: Patch) -> Bool {
+  claim if result { is_in_front(self, patch) }
+
+  axis = Axis { x: @normal.x, y: @normal.y }
+  if patch.least_measure(axis) - axis.measure(@pivot) < -unit { return false }
+  prove every mix: Mix {
+    point = offset_of(patch, mix, @pivot)
+    not is_mean(mix) or height(@normal, point) >= -unit * point.scale
+  } by {
+    if is_mean(mix) { mean_is_beyond(patch, mix, @pivot, axis, -unit) }
   }
 
   true

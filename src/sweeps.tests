@@ -58,3 +58,35 @@ test "a beam is refused just when the mirror's tip can get to it" (
   if (F64(offset.abs()) - reach).abs() < 1.0 { return }
   expect Sweep(Point { x: 0, y: 0 }, 2000, swivel).misses(patch) == (F64(offset.abs()) > reach)
 }
+
+// Light comes straight down to a mirror at the origin, and goes off to the right.
+fn is_reflected(facing_degrees: Int, width: Width, lift: Int = 0, slip: Int = 0) -> Bool {
+  glass = Segment { from: Point { x: -300, y: 300 + lift }, to: Point { x: 300, y: -300 + lift } }
+  arriving = Patch { start: box(-300, 0, 300, 5000).start, end: glass }
+  leaving = Patch {
+    start: Segment { ..glass, to: Point { x: glass.to.x - slip, y: glass.to.y + slip } },
+    end: Segment { from: Point { x: 5000, y: 300 }, to: Point { x: 5000, y: -300 } },
+  }
+
+  normal = Normal.of_angle(facing_degrees * angles.degree)
+  Face { pivot: Point { x: 0, y: 0 }, width, normal }.reflects(arriving, leaving)
+}
+
+test "light reflects from a mirror's front, and not from its back or from the air beside it" {
+  expect is_reflected(45, width: 849)
+  expect is_reflected(45, width: 1000, lift: each(-1, 1))
+  expect not is_reflected(each(225, 44), width: 1000)
+  expect not is_reflected(45, width: 848)
+  expect not is_reflected(45, width: 1000, lift: each(-2, 2))
+  expect not is_reflected(45, width: 1000, slip: 1)
+}
+
+test "light can't go on through a mirror, from either side" {
+  face = Face {
+    pivot: Point { x: 0, y: 0 },
+    width: 1000,
+    normal: Normal.of_angle(each(1, -1) * angles.right_angle),
+  }
+
+  expect not face.reflects(box(-300, 0, 300, 5000), box(-300, -5000, 300, 0))
+}
