@@ -72,16 +72,17 @@ pub fn Network.new(scene: Scene, suns: [Bearing], max_mirrors: Int, minimum: Lig
 
   var network = Network { legs, routes: [] }
   var limits = Limits { length: min(max_mirrors, count), minimum, used_once: Set() }
-  var winners = List<Winner>()
+  var found = Rivals(), winners = List<Winner>()
   loop {
-    network.routes = network.search(scene, limits)
+    found = network.search(scene, limits)
+    network.routes = contenders(scene, found)
     winners = suns.map(sun => network.winner(scene, sun)).filter(winner => winner.light >= minimum)
     reused = winners.flat_map(winner => repeated(winner.chain))
     if reused.is_empty() { break }
     limits.used_once.extend(reused)
   }
 
-  network.routes.append(network.tie_winners(scene, winners))
+  network.routes.append(network.tie_winners(scene, found, winners))
   network.routes.retain(route => repeated(route.chain).is_empty())
   network.routes.sort_by(route => (route.chain.size, route.chain[..]))
   network.routes.dedup_by(route => copy route.chain)
@@ -97,10 +98,10 @@ fn Network.winner(self, scene: Scene, sun: Bearing) -> Winner {
 // A route that was outdone can still tie with a winner, when the light that they're fed is narrow,
 // and its mirrors may come first in the scene. Keeping every such route would slow the search
 // several times over, so this finds the few that matter again.
-fn Network.tie_winners(self, scene: Scene, winners: [Winner]) -> List<Route> {
+fn Network.tie_winners(self, scene: Scene, take found: Rivals, winners: [Winner]) -> List<Route> {
   var endings = Endings()
-  for route in @routes {
-    if route.chain.first() is some(first) {
+  for (first, _), rivals in take found {
+    for route in take rivals {
       endings.get_or_insert((first, route.chain.size), []).push(route)
     }
   }
@@ -108,13 +109,8 @@ fn Network.tie_winners(self, scene: Scene, winners: [Winner]) -> List<Route> {
   // Rivals share their first two stops, so a route of one or two mirrors has none as short.
   winners.filter(winner => winner.chain.size > 2).map(winner => {
     first = winner.chain[0]
-    @first_to_tie(
-      scene,
-      endings,
-      winner,
-      [first],
-      optics.leg(scene, :sun(winner.sun), :mirror(first)),
-    ) else panic("a winner ties with itself")
+    sunbeam = optics.leg(scene, :sun(winner.sun), :mirror(first))
+    @first_to_tie(scene, endings, winner, [first], sunbeam) else panic("a winner ties with itself")
   })
 }
 
@@ -153,7 +149,7 @@ fn Network.first_to_tie(
   none
 }
 
-fn Network.search(self, scene: Scene, limits: Limits) -> List<Route> {
+fn Network.search(self, scene: Scene, limits: Limits) -> Rivals {
   var found = Rivals()
   var candidates = List.filled_by(scene.mirrors.size, last => Route {
     chain: [last],
@@ -170,6 +166,12 @@ fn Network.search(self, scene: Scene, limits: Limits) -> List<Route> {
     candidates = candidates.flat_map(route => @extensions(scene, route, limits.used_once))
   }
 
+  found
+}
+
+// Returns the routes that the sun might start on. Nothing comes before their first mirror, so it no
+// longer matters which mirrors a rival leaves free.
+fn contenders(scene: Scene, found: Rivals) -> List<Route> {
   direct = Route { chain: [], open: Lanes.within(scene.window.length() / 2.0), gain: 1.0 }
   var routes: List<Route> = [direct]
   for _, rivals in found {

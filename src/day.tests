@@ -172,3 +172,24 @@ test "a whole day goes just as it would if every chain were tried at every minut
 test "a tie goes to the mirrors that come first, even if the other chain could carry more" {
   expect_model_day(sites.maze(29).scene(), minimum: 1, margin_percent: none, most: 12)
 }
+
+test "a tie is settled even if the winner's ending is outdone by one that it can't use" {
+  source = """
+    \{
+      "buildings": [],
+      "room": [[0, -5], [7.5, 9], [0, 5.5]],
+      "window": [[0, -5], [0, 5]],
+      "mirrors": [
+        \{"name": "a", "at": [-1, 2.183], "width": 2, "faces": 0, "swivel": 180, "reflectivity": 1},
+        \{"name": "b", "at": [-3.476, 4.659], "width": 5, "faces": 0, "swivel": 180, "reflectivity": 1},
+        \{"name": "c", "at": [-11.688, -9.297], "width": 2, "faces": 0, "swivel": 180, "reflectivity": 1},
+        \{"name": "d", "at": [-10.976, 4.659], "width": 10, "faces": 0, "swivel": 63, "reflectivity": 1},
+        \{"name": "e", "at": [-0.5, -3.88], "width": 1, "faces": 0, "swivel": 180, "reflectivity": 1},
+        \{"name": "f", "at": [-2.104, 1.168], "width": 0.999, "faces": 0, "swivel": 180, "reflectivity": 1}
+      ],
+      "sun": [\{"time": "00:00", "angle": 0}, \{"time": "03:00", "angle": 180}]
+    }
+    """
+
+  expect_model_day(scene.read(source), minimum: 1, margin_percent: none, most: 8)
+}

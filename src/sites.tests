@@ -78,6 +78,10 @@ fn Grid.point(self, x: Int, y: Int) -> Point {
   }
 }
 
+fn Grid.length(self, cells: Int) -> Int {
+  (@step.vector().length() * F64(cells)).floor().to_int() else panic("it's finite")
+}
+
 fn Grid.box(self, left: Int, bottom: Int, right: Int, top: Int) -> List<Point> {
   [@point(left, bottom), @point(right, bottom), @point(right, top), @point(left, top)]
 }
@@ -121,9 +125,8 @@ fn random_sun(edit rng: Rng) -> List<(Time, Int)> {
   ]
 }
 
-// Adds a mirror of this width in cells, unless there's no room for it.
-fn Site.try_mount(edit self, edit rng: Rng, grid: Grid, at: Point, cells: Int, swivel: F64) {
-  width = (grid.step.vector().length() * F64(cells)).floor().to_int() else panic("it's finite")
+// Adds a mirror, unless there's no room for it.
+fn Site.try_mount(edit self, edit rng: Rng, at: Point, width: Int, swivel: F64) {
   faces = if rng.chance(0.5) { F64(rng.between(-8, 8) * 45) } else { rng.float() * 360.0 }
   reflectivity = pick(edit rng, [1.0, 1.0, 0.9, 0.9, 0.75, 0.31])
   @mounts.push(Mount { at, width, faces: faces.round_to(6), swivel, reflectivity })
@@ -151,7 +154,7 @@ pub fn court(seed: u64) -> Site {
   while site.mounts.size < count {
     at = grid.point(rng.between(-16, 4) * 5, rng.between(-10, 14) * 5)
     swivel = pick(edit rng, [180.0, 180.0, 180.0, 90.0, 60.5, 20.0006, 0.0])
-    site.try_mount(edit rng, grid, at, pick(edit rng, [1, 6, 10, 10, 20, 30]), swivel)
+    site.try_mount(edit rng, at, grid.length(pick(edit rng, [1, 6, 10, 10, 20, 30])), swivel)
   }
 
   site
@@ -175,7 +178,7 @@ pub fn maze(seed: u64) -> Site {
       for x in [gap - 10, gap + 10] {
         at = grid.point(x + rng.between(-2, 2), y + pick(edit rng, [-8, 8]))
         if rng.chance(0.8) {
-          site.try_mount(edit rng, grid, at, rng.between(6, 16), 180.0)
+          site.try_mount(edit rng, at, grid.length(rng.between(6, 16)), 180.0)
         }
       }
     }
@@ -185,12 +188,33 @@ pub fn maze(seed: u64) -> Site {
   site
 }
 
-pub type Layout = court | maze
+// Up to ten mirrors, each as wide as will fit, so that it touches a wall, the window or another
+// one's circle. That leaves the checks no room to spare, and light is often best sent back to a
+// mirror that it has already met.
+pub fn huddle(seed: u64) -> Site {
+  var rng = random.new(seed)
+  grid = Grid.random(edit rng)
+  var site = house(edit rng, grid)
+  walls = site.masonry() + [site.window]
+  for _ in 0..rng.between(6, 10) {
+    at = grid.point(-rng.between(1, 40), rng.between(-30, 30))
+    gaps = walls.map(wall => wall.distance(at.vector())) + site.mounts.map(
+      other => (other.at.vector() - at.vector()).length() - F64(other.width) / 2.0
+    )
+    width = (2.0 * (gaps.min() else panic("there are walls"))).floor().to_int_clamped(10, 1 << 30)
+    site.try_mount(edit rng, at, width, pick(edit rng, [180.0, 180.0, 180.0, 89.999999, 45.0, 0.0]))
+  }
+
+  site
+}
+
+pub type Layout = court | maze | huddle
 
 pub fn generate(layout: Layout, seed: u64) -> Site {
   match layout {
     :court => court(seed)
     :maze => maze(seed)
+    :huddle => huddle(seed)
   }
 }
 
