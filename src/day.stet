@@ -9,7 +9,8 @@ import ./sun { minutes_per_day }
 // How a chain came to have the job in a given minute.
 pub type Cause = kept | ended_darkness | replaced_failed | beat_margin
 
-pub data Duty { chain: Chain, cause: Cause, light: Light, beam: Beam }
+// `route` is the chain's position in the network.
+pub data Duty { route: Size, chain: Chain, cause: Cause, light: Light, beam: Beam }
 
 // One minute. It's night if there's no sun, and dark if there's no duty.
 pub data Slot { sun: Bearing?, duty: Duty? }
@@ -19,29 +20,89 @@ pub type Day = List<Slot> where it.size == minutes_per_day
 pub fn plan(scene: Scene, policy: Policy, max_mirrors: Int) -> Day {
   suns = List.filled_by(minutes_per_day, minute => sun.bearing_at(scene.sun, minute))
   network = Network(scene, suns.filter_map(bearing => bearing), max_mirrors, policy.minimum)
+  play(scene, network, policy, suns)
+}
+
+spec fn route_before(slots: [Slot], minute: Int) -> Size? {
+  if 0 < minute <= slots.size { slots[minute - 1].duty?.route } else { none }
+}
+
+// The handover rules, for a minute of daylight. `lights` has what each route would bring in it.
+spec fn is_fair(policy: Policy, lights: [Light], before: Size?, now: Duty?) -> Bool {
+  duty = now else return every light in lights { light < policy.minimum }
+  duty.route < lights.size
+    and duty.light == lights[duty.route]
+    and duty.light >= policy.minimum
+    and if before is some(held) and held < lights.size and handover.holds_on(policy, lights, held) {
+      duty.route == held and duty.cause == :kept
+    } else {
+      (every light in lights { light <= duty.light }) and match before {
+        none => duty.cause == :ended_darkness
+        some(held) => held < lights.size
+          and duty.cause
+            == if lights[held] < policy.minimum { :replaced_failed } else { :beat_margin }
+      }
+    }
+}
+
+fn play(scene: Scene, network: Network, policy: Policy, suns: [Bearing?]) -> List<Slot> {
+  claim result.size == suns.size and every minute, slot in result { slot.sun == suns[minute] }
+
+  // Each minute follows from the one before it, and the night is dark.
+  claim every minute, slot in result {
+    match slot.sun {
+      some(bearing) =>
+        is_fair(policy, network.lights(scene, bearing), route_before(result, minute), slot.duty)
+      none => slot.duty is none
+    }
+  }
+
+  // The beam is the chosen chain's, for that minute's sun, and has been through trace's checks.
+  claim every slot in result {
+    if slot.sun is some(bearing) and slot.duty is some(duty) {
+      duty.chain == network.chain(duty.route)
+        and beams.trace(scene, duty.chain, bearing) is some(beam)
+        and identical(duty.beam, beam)
+    }
+  }
+
   var slots = List<Slot>(), current: Size? = none
-  for sighted in suns {
-    bearing = sighted else {
-      slots.push(Slot { sun: none, duty: none })
-      current = none
-      continue
+  for at, sighted in suns {
+    invariant slots.size == at and current == route_before(slots, at)
+    invariant every minute, slot in slots { slot.sun == suns[minute] }
+
+    duty = if sighted is some(bearing) {
+      duty_at(scene, network, policy, bearing, current)
+    } else {
+      none
     }
 
-    lights = network.lights(scene, bearing)
-    chosen = policy.choose(lights, current)
-    duty = chosen.map(index => Duty {
-      chain: network.chain(index),
-      cause: cause_of(policy, lights, current, index),
-      light: lights[index],
-      beam: beams.trace(scene, network.chain(index), bearing)
-        else panic("a chain that brings light can be aimed"),
-    })
-
-    slots.push(Slot { sun: bearing, duty })
-    current = chosen
+    current = duty?.route
+    slots.push(Slot { sun: sighted, duty })
   }
 
   slots
+}
+
+fn duty_at(
+  scene: Scene,
+  network: Network,
+  policy: Policy,
+  bearing: Bearing,
+  before: Size?,
+) -> Duty? {
+  claim is_fair(policy, network.lights(scene, bearing), before, result)
+
+  lights = network.lights(scene, bearing)
+  route = try policy.choose(lights, before)
+  Duty {
+    route,
+    chain: network.chain(route),
+    cause: cause_of(policy, lights, before, route),
+    light: lights[route],
+    beam: beams.trace(scene, network.chain(route), bearing)
+      else panic("a chain that brings light can be aimed"),
+  }
 }
 
 fn cause_of(policy: Policy, lights: [Light], previous: Size?, chosen: Size) -> Cause {

@@ -12,7 +12,7 @@ fn Policy.is_beaten(self, light: Light, rival: Light) -> Bool {
 }
 
 // The chain still works, and no other is brighter than it by the margin or more.
-spec fn holds_on(policy: Policy, lights: [Light], chain: Int) -> Bool {
+pub spec fn holds_on(policy: Policy, lights: [Light], chain: Int) -> Bool {
   lights[chain] >= policy.minimum and every rival in lights {
     rival <= lights[chain] or (rival - lights[chain]) * 10_000 < lights[chain] * policy.margin
   }
