@@ -48,8 +48,14 @@ fn Route.outdoes(self, other: Route) -> Bool {
   @chain.size <= other.chain.size and @gain >= other.gain and @open.covers(other.open)
 }
 
+spec fn uses_each_once(chain: Chain) -> Bool {
+  every index in chain { chain.count(other => other == index) == 1 }
+}
+
 // A mirror can't face two ways at once, so a chain that comes back to one is no use.
 fn repeated(chain: Chain) -> List<Size> {
+  claim result.is_empty() == uses_each_once(chain)
+
   chain.filter(index => chain.count(other => other == index) > 1)
 }
 
@@ -61,6 +67,8 @@ fn repeated(chain: Chain) -> List<Size> {
 // comes back to a mirror is seldom the brightest. So the search allows that at first, and starts
 // again with a mirror limited to one use whenever that turns out to matter.
 pub fn Network.new(scene: Scene, suns: [Bearing], max_mirrors: Int, minimum: Light) -> Network {
+  claim every route in result.routes { uses_each_once(route.chain) }
+
   count = scene.mirrors.size
   legs = List.filled_by(
     count,
@@ -83,9 +91,9 @@ pub fn Network.new(scene: Scene, suns: [Bearing], max_mirrors: Int, minimum: Lig
   }
 
   network.routes.append(network.tie_winners(scene, found, winners))
-  network.routes.retain(route => repeated(route.chain).is_empty())
   network.routes.sort_by(route => (route.chain.size, route.chain[..]))
   network.routes.dedup_by(route => copy route.chain)
+  network.routes.retain(route => repeated(route.chain).is_empty())
   network
 }
 

@@ -88,20 +88,141 @@ pub fn orient_opening(outline: Outline, opening: Segment) -> Segment? {
 
 fn reversed(segment: Segment) -> Segment { Segment { from: segment.to, to: segment.from } }
 
+// The point (x / scale, y / scale), which needn't be on a whole millimetre.
+pub spec data Spot { x: Int, y: Int, scale: Int }
+
+// It's in line with the segment's ends, and they aren't both to the same side of it.
+spec fn lies_on(segment: Segment, spot: Spot) -> Bool {
+  (from_x, from_y) = (segment.from.x * spot.scale - spot.x, segment.from.y * spot.scale - spot.y)
+  (to_x, to_y) = (segment.to.x * spot.scale - spot.x, segment.to.y * spot.scale - spot.y)
+  spot.scale > 0 and from_x * to_y == from_y * to_x and from_x * to_x + from_y * to_y <= 0
+}
+
+// Every point of the side is in the opening or on one of the pieces.
+spec fn is_kept(side: Segment, opening: Segment, pieces: [Segment]) -> Bool {
+  every spot: Spot {
+    if lies_on(side, spot) {
+      lies_on(opening, spot) or any piece in pieces { lies_on(piece, spot) }
+    }
+  }
+}
+
+// The outline has no gap in these walls but the opening.
+pub spec fn is_walled(outline: Outline, opening: Segment, pieces: [Segment]) -> Bool {
+  every i in 0..outline.size {
+    is_kept(Segment { from: outline[i], to: outline[(i + 1) % outline.size] }, opening, pieces)
+  }
+}
+
 // Returns the outline's sides, less any stretch of them that the opening takes up.
 pub fn walls(outline: Outline, opening: Segment) -> List<Segment> {
+  claim is_walled(outline, opening, result)
+
   sides(outline).flat_map(side => cut(side, opening))
 }
 
 fn cut(side: Segment, opening: Segment) -> List<Segment> {
+  claim is_kept(side, opening, result)
+
   if leftness(side, opening.from) != 0 or leftness(side, opening.to) != 0 { return [side] }
   is_forward = progress(side, opening.from) < progress(side, opening.to)
   gap = if is_forward { opening } else { reversed(opening) }
   length = progress(side, side.to)
   if progress(side, gap.to) <= 0 or progress(side, gap.from) >= length { return [side] }
 
+  prove side.from != side.to
+  prove length > 0
+  prove every spot: Spot { lies_on(gap, spot) == lies_on(opening, spot) }
   var pieces = List<Segment>()
   if progress(side, gap.from) > 0 { pieces.push(Segment { from: side.from, to: gap.from }) }
   if progress(side, gap.to) < length { pieces.push(Segment { from: gap.to, to: side.to }) }
+  prove every spot: Spot {
+    if lies_on(side, spot) {
+      lies_on(gap, spot) or any piece in pieces { lies_on(piece, spot) }
+    }
+  } by {
+    if lies_on(side, spot) { in_one_of_three(side, gap, spot) }
+    prove if progress(side, gap.from) > 0 { pieces[0] == Segment { from: side.from, to: gap.from } }
+    prove if progress(side, gap.to) < length {
+      pieces[pieces.size - 1] == Segment { from: gap.to, to: side.to }
+    }
+  }
+
   pieces
+}
+
+// A point of a side is before a gap in it, in the gap or after it.
+proof fn in_one_of_three(side: Segment, gap: Segment, spot: Spot) {
+  spec before = Segment { from: side.from, to: gap.from }
+  spec after = Segment { from: gap.to, to: side.to }
+  spec length = progress(side, side.to)
+
+  require lies_on(side, spot), length > 0
+  require leftness(side, gap.from) == 0, leftness(side, gap.to) == 0
+
+  claim (progress(side, gap.from) > 0 and lies_on(before, spot))
+    or lies_on(gap, spot)
+    or (progress(side, gap.to) < length and lies_on(after, spot))
+
+  prove leftness(side, side.from) == 0 and leftness(side, side.to) == 0
+  prove progress(side, side.from) * spot.scale == 0 and length * spot.scale > 0
+  goes_by_progress(side, side, spot)
+  prove 0 <= progress_to(side, spot) <= length * spot.scale
+  if progress_to(side, spot) < progress(side, gap.from) * spot.scale {
+    prove progress(side, gap.from) > 0
+    goes_by_progress(side, before, spot)
+    prove lies_on(before, spot)
+  } else if progress_to(side, spot) > progress(side, gap.to) * spot.scale {
+    prove progress(side, gap.to) < length
+    goes_by_progress(side, after, spot)
+    prove lies_on(after, spot)
+  } else {
+    goes_by_progress(side, gap, spot)
+    prove lies_on(gap, spot)
+  }
+}
+
+spec fn progress_to(line: Segment, spot: Spot) -> Int {
+  (line.to.x - line.from.x) * (spot.x - line.from.x * spot.scale)
+    + (line.to.y - line.from.y) * (spot.y - line.from.y * spot.scale)
+}
+
+// Along one line, a point is on a piece just when its progress is between that of the piece's ends.
+proof fn goes_by_progress(line: Segment, piece: Segment, spot: Spot) {
+  spec (dx, dy) = (line.to.x - line.from.x, line.to.y - line.from.y)
+  spec (from_x, from_y) = (piece.from.x * spot.scale - spot.x, piece.from.y * spot.scale - spot.y)
+  spec (to_x, to_y) = (piece.to.x * spot.scale - spot.x, piece.to.y * spot.scale - spot.y)
+  spec first = progress(line, piece.from) * spot.scale - progress_to(line, spot)
+  spec second = progress(line, piece.to) * spot.scale - progress_to(line, spot)
+
+  require lies_on(line, spot), progress(line, line.to) > 0
+  require leftness(line, piece.from) == 0, leftness(line, piece.to) == 0
+
+  claim lies_on(piece, spot) == (first <= 0 <= second or second <= 0 <= first)
+
+  spec off = dx * (spot.y - line.from.y * spot.scale) - dy * (spot.x - line.from.x * spot.scale)
+  prove off * spot.scale == 0
+  prove off == 0
+  prove dx * from_y - dy * from_x == leftness(line, piece.from) * spot.scale - off
+  prove dx * to_y - dy * to_x == leftness(line, piece.to) * spot.scale - off
+  prove first == dx * from_x + dy * from_y and second == dx * to_x + dy * to_y
+  in_line(dx, dy, from_x, from_y, to_x, to_y)
+}
+
+// Two vectors that are both in line with a third.
+proof fn in_line(dx: Int, dy: Int, from_x: Int, from_y: Int, to_x: Int, to_y: Int) {
+  spec (first, second) = (dx * from_x + dy * from_y, dx * to_x + dy * to_y)
+  spec length = dx * dx + dy * dy
+
+  require length > 0, dx * from_y - dy * from_x == 0, dx * to_y - dy * to_x == 0
+
+  claim from_x * to_y == from_y * to_x
+  claim (from_x * to_x + from_y * to_y <= 0) == (first <= 0 <= second or second <= 0 <= first)
+
+  prove (from_x * to_y - from_y * to_x) * length
+    == first * (dx * to_y - dy * to_x) - second * (dx * from_y - dy * from_x)
+  prove (from_x * to_x + from_y * to_y) * length
+    == first * second + (dx * from_y - dy * from_x) * (dx * to_y - dy * to_x)
+  prove (from_x * to_x + from_y * to_y) * length == first * second
+  prove (first * second <= 0) == (first <= 0 <= second or second <= 0 <= first)
 }

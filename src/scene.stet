@@ -69,6 +69,9 @@ pub type Scene {
   pub readonly mirrors: List<Mirror>,
   pub readonly sun: SunPath,
 }
+  // The window is the only gap in the walls.
+  claim outlines.is_walled(@room, @window, @walls)
+  claim every building in @buildings { outlines.is_walled(building.outline, @window, @walls) }
 
 pub data Invalid { message: Text }
 
