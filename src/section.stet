@@ -168,9 +168,10 @@ fn bracket(scene: Scene, mirror: Mirror) -> Point {
 
 // A bracket, a fan that shows the limits, and the glass with its dark back.
 fn draw_mirror(scene: Scene, mirror: Mirror, turns: [Turn], film: Film, pixel: F64) -> Html {
+  // Rounding this could draw the mirror past a limit.
   facing = film.track(
     :rotation,
-    minute => "{angles.in_degrees(mirror.swivel.rest + turns[minute]).round_to(3).without_exponent()}",
+    minute => "{angles.in_degrees(mirror.swivel.rest + turns[minute]).without_exponent()}",
   )
 
   anchor = bracket(scene, mirror)
