@@ -169,6 +169,10 @@ test "a whole day goes just as it would if every chain were tried at every minut
   expect_model_day(sites.generate(layout, seed).scene(), minimum, margin, most else 12)
 }
 
+test "a longer chain of better mirrors beats a shorter one that begins the same way" {
+  expect_model_day(sites.maze(4).scene(), minimum: 1, margin_percent: none, most: 12)
+}
+
 test "a tie goes to the mirrors that come first, even if the other chain could carry more" {
   expect_model_day(sites.maze(29).scene(), minimum: 1, margin_percent: none, most: 12)
 }
