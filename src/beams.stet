@@ -28,6 +28,7 @@ spec fn is_at_an_end(chain: Chain, leg: Int, mirror: Int) -> Bool {
 
 // The patch touches no wall, and no mirror could turn into it but the two that it runs between.
 spec fn is_clear(scene: Scene, chain: Chain, leg: Int, patch: Patch) -> Bool {
+  opaque
   (every wall in scene.walls { plane.never_meet(patch, wall) })
     and every index, mirror in scene.mirrors {
       is_at_an_end(chain, leg, index) or sweeps.never_touches(mirror.sweep, patch)
@@ -57,7 +58,11 @@ pub fn trace(scene: Scene, chain: Chain, sun: Bearing) -> Beam? {
   }
 
   beam = try propose(scene, chain, sun)
-  if not beam.ribbons.all(ribbon => keeps_clear(scene, chain, ribbon)) {
+  is_unblocked = beam.ribbons.all(ribbon => {
+    every leg, patch in ribbon { keeps_clear(scene, chain, leg, patch) }
+  })
+
+  if not is_unblocked {
     panic("the optics keep a beam clear of every wall and mirror")
   }
 
@@ -71,20 +76,19 @@ pub fn trace(scene: Scene, chain: Chain, sun: Bearing) -> Beam? {
   beam
 }
 
-fn keeps_clear(scene: Scene, chain: Chain, ribbon: Ribbon) -> Bool {
-  claim if result {
-    every leg, patch in ribbon { is_clear(scene, chain, leg, patch) }
-  }
+fn keeps_clear(scene: Scene, chain: Chain, leg: Size, patch: Patch) -> Bool {
+  claim if result { is_clear(scene, chain, leg, patch) }
 
-  for leg, patch in ribbon {
-    if not scene.walls.all(wall => patch.misses(wall)) { return false }
-    for index, mirror in scene.mirrors {
-      if chain.get(leg - 1) == index or chain.get(leg) == index { continue }
-      if not mirror.sweep.misses(patch) { return false }
+  for index, mirror in scene.mirrors {
+    invariant every done in 0..index {
+      is_at_an_end(chain, leg, done) or sweeps.never_touches(scene.mirrors[done].sweep, patch)
     }
+
+    if chain.get(leg - 1) == index or chain.get(leg) == index { continue }
+    if not mirror.sweep.misses(patch) { return false }
   }
 
-  true
+  scene.walls.all(wall => patch.misses(wall))
 }
 
 fn propose(scene: Scene, chain: Chain, sun: Bearing) -> Beam? {

@@ -32,7 +32,7 @@ test "the check refuses a beam that was traced without a wall or a mirror that's
     (yard([a, mirror("b", -2.0, 2.85, faces: 90, swivel: 80)]), true),
     (yard([a, mirror("b", -4.0, 9.0, faces: 0, swivel: 0)]), false),
   ] {
-    expect keeps_clear(scene, [0], beam.ribbons[0]) == is_allowed
+    expect [0, 1].all(leg => keeps_clear(scene, [0], leg, beam.ribbons[0][leg])) == is_allowed
   }
 }
 

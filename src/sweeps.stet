@@ -78,6 +78,7 @@ spec fn is_swept(sweep: Sweep, point: Offset) -> Bool {
 
 // No point of the patch, inside it or on its edge, is one that the mirror can touch.
 pub spec fn never_touches(sweep: Sweep, patch: Patch) -> Bool {
+  opaque
   every mix: Mix {
     if is_mean(mix) { not is_swept(sweep, offset_of(patch, mix, sweep.pivot)) }
   }
