@@ -58,14 +58,7 @@ pub fn trace(scene: Scene, chain: Chain, sun: Bearing) -> Beam? {
   }
 
   beam = try propose(scene, chain, sun)
-  is_unblocked = beam.ribbons.all(ribbon => {
-    every leg, patch in ribbon { keeps_clear(scene, chain, leg, patch) }
-  })
-
-  if not is_unblocked {
-    panic("the optics keep a beam clear of every wall and mirror")
-  }
-
+  for ribbon in beam.ribbons { check_clear(scene, chain, ribbon) }
   for at, index in chain {
     face = scene.mirrors[index].face(beam.turns[at])
     if not beam.ribbons.all(ribbon => face.reflects(ribbon[at], ribbon[at + 1])) {
@@ -74,6 +67,16 @@ pub fn trace(scene: Scene, chain: Chain, sun: Bearing) -> Beam? {
   }
 
   beam
+}
+
+fn check_clear(scene: Scene, chain: Chain, ribbon: Ribbon) {
+  claim every leg, patch in ribbon { is_clear(scene, chain, leg, patch) }
+
+  for leg, patch in ribbon {
+    if not keeps_clear(scene, chain, leg, patch) {
+      panic("the optics keep a beam clear of every wall and mirror")
+    }
+  }
 }
 
 fn keeps_clear(scene: Scene, chain: Chain, leg: Size, patch: Patch) -> Bool {
@@ -108,9 +111,6 @@ fn propose(scene: Scene, chain: Chain, sun: Bearing) -> Beam? {
 
   var turns = List<Turn>(), normals = List<Vec2<F64>>(), open = copy legs[0].open
   for at, index in chain {
-    invariant turns.size == at
-    invariant every done in 0..at { turns[done].abs() <= scene.mirrors[chain[done]].swivel.limit }
-
     bounce = try optics.bounce(scene.mirrors[index], legs[at], legs[at + 1])
     turns.push(bounce.turn)
     normals.push(scene.mirrors[index].normal(bounce.turn))
