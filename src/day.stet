@@ -69,7 +69,6 @@ fn play(scene: Scene, network: Network, policy: Policy, suns: [Bearing?]) -> Lis
   var slots = List<Slot>(), current: Size? = none
   for at, sighted in suns {
     invariant slots.size == at and current == route_before(slots, at)
-    invariant every minute, slot in slots { slot.sun == suns[minute] }
 
     duty = if sighted is some(bearing) {
       duty_at(scene, network, policy, bearing, current)

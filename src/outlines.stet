@@ -131,8 +131,6 @@ fn cut(side: Segment, opening: Segment) -> List<Segment> {
   if progress(side, gap.to) <= 0 or progress(side, gap.from) >= length { return [side] }
 
   prove side.from != side.to
-  prove length > 0
-  prove every spot: Spot { lies_on(gap, spot) == lies_on(opening, spot) }
   var pieces = List<Segment>()
   if progress(side, gap.from) > 0 { pieces.push(Segment { from: side.from, to: gap.from }) }
   if progress(side, gap.to) < length { pieces.push(Segment { from: gap.to, to: side.to }) }
@@ -142,10 +140,6 @@ fn cut(side: Segment, opening: Segment) -> List<Segment> {
     }
   } by {
     if lies_on(side, spot) { in_one_of_three(side, gap, spot) }
-    prove if progress(side, gap.from) > 0 { pieces[0] == Segment { from: side.from, to: gap.from } }
-    prove if progress(side, gap.to) < length {
-      pieces[pieces.size - 1] == Segment { from: gap.to, to: side.to }
-    }
   }
 
   pieces
@@ -164,22 +158,7 @@ proof fn in_one_of_three(side: Segment, gap: Segment, spot: Spot) {
     or lies_on(gap, spot)
     or (progress(side, gap.to) < length and lies_on(after, spot))
 
-  prove leftness(side, side.from) == 0 and leftness(side, side.to) == 0
-  prove progress(side, side.from) * spot.scale == 0 and length * spot.scale > 0
   goes_by_progress(side, side, spot)
-  prove 0 <= progress_to(side, spot) <= length * spot.scale
-  if progress_to(side, spot) < progress(side, gap.from) * spot.scale {
-    prove progress(side, gap.from) > 0
-    goes_by_progress(side, before, spot)
-    prove lies_on(before, spot)
-  } else if progress_to(side, spot) > progress(side, gap.to) * spot.scale {
-    prove progress(side, gap.to) < length
-    goes_by_progress(side, after, spot)
-    prove lies_on(after, spot)
-  } else {
-    goes_by_progress(side, gap, spot)
-    prove lies_on(gap, spot)
-  }
 }
 
 spec fn progress_to(line: Segment, spot: Spot) -> Int {
@@ -202,10 +181,6 @@ proof fn goes_by_progress(line: Segment, piece: Segment, spot: Spot) {
 
   spec off = dx * (spot.y - line.from.y * spot.scale) - dy * (spot.x - line.from.x * spot.scale)
   prove off * spot.scale == 0
-  prove off == 0
-  prove dx * from_y - dy * from_x == leftness(line, piece.from) * spot.scale - off
-  prove dx * to_y - dy * to_x == leftness(line, piece.to) * spot.scale - off
-  prove first == dx * from_x + dy * from_y and second == dx * to_x + dy * to_y
   in_line(dx, dy, from_x, from_y, to_x, to_y)
 }
 
@@ -219,10 +194,6 @@ proof fn in_line(dx: Int, dy: Int, from_x: Int, from_y: Int, to_x: Int, to_y: In
   claim from_x * to_y == from_y * to_x
   claim (from_x * to_x + from_y * to_y <= 0) == (first <= 0 <= second or second <= 0 <= first)
 
-  prove (from_x * to_y - from_y * to_x) * length
-    == first * (dx * to_y - dy * to_x) - second * (dx * from_y - dy * from_x)
-  prove (from_x * to_x + from_y * to_y) * length
-    == first * second + (dx * from_y - dy * from_x) * (dx * to_y - dy * to_x)
+  // They point the same way just when their shadows on the third do.
   prove (from_x * to_x + from_y * to_y) * length == first * second
-  prove (first * second <= 0) == (first <= 0 <= second or second <= 0 <= first)
 }

@@ -107,6 +107,7 @@ proof fn means_differ(patch: Patch, wall: Segment, axis: Axis, gap: Int, w: Weig
   claim not is_shared_point(patch, wall, w)
 
   if is_shared_point(patch, wall, w) {
+    // The one point measures the same, whichever mean it's taken as.
     prove w.a * a + w.b * b + w.c * c + w.d * d == w.from * from + w.to * to
 
     // No corner measures more than `gap`, so nor does their mean.

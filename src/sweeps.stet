@@ -210,8 +210,8 @@ proof fn mean_is_beyond(patch: Patch, mix: Mix, pivot: Point, axis: Axis, gap: I
 
   claim axis.x * point.x + axis.y * point.y >= gap * point.scale
 
+  // The mean's measure is the mean of the corners' measures.
   prove axis.x * point.x + axis.y * point.y == mix.a * a + mix.b * b + mix.c * c + mix.d * d
-  prove mix.a * a + mix.b * b + mix.c * c + mix.d * d >= gap * point.scale
 }
 
 spec fn squared_length(axis: Axis) -> Int { axis.x * axis.x + axis.y * axis.y }
@@ -230,16 +230,6 @@ proof fn inside_circle(width: Int, axis: Axis, gap: Int, point: Offset) {
   claim spare >= 0
 
   prove x * x + y * y == (point.x * point.x + point.y * point.y) * squared_length(axis)
-  prove squared_length(axis) >= 0
-  mul_monotonic(
-    4 * (point.x * point.x + point.y * point.y),
-    width * width * scale * scale,
-    squared_length(axis),
-  )
-  prove gap * scale > 0
-  prove x * x >= (gap * scale) * (gap * scale)
-  prove y * y >= 0
-  prove scale * scale > 0
 }
 
 // A point that's farther along the axis than the mirror's tips, and within reach, is on the side of
@@ -255,10 +245,6 @@ proof fn keeps_its_side(normal: Normal, width: Int, axis: Axis, gap: Int, point:
   claim if p > 0 { height(normal, point) > 0 }
   claim if p < 0 { height(normal, point) < 0 }
 
-  prove squared_length(axis) >= 0
-  prove p * p + q * q == (normal.x * normal.x + normal.y * normal.y) * squared_length(axis)
-  mul_monotonic(unit * unit, normal.x * normal.x + normal.y * normal.y, squared_length(axis))
-  prove y.abs() * y.abs() == y * y and p.abs() * p.abs() == p * p and q.abs() * q.abs() == q * q
   if p != 0 {
     outweighs(x, y.abs(), p.abs(), q.abs(), scale, width, gap, squared_length(axis))
   }
@@ -278,14 +264,12 @@ proof fn outweighs(x: Int, y: Int, p: Int, q: Int, scale: Int, width: Int, gap: 
   spec spare = width * width * length - 4 * gap * gap
   squares_keep_order(2 * gap * unit, width * q)
   mul_monotonic(unit * unit * length, p * p + q * q, width * width)
-  prove unit * unit * spare < (width * p) * (width * p)
   mul_monotonic(unit * unit * spare, (width * p) * (width * p), scale * scale)
-  prove (2 * unit * y) * (2 * unit * y) <= (width * p * scale) * (width * p * scale)
   squares_keep_order(2 * unit * y, width * p * scale)
-  mul_monotonic(2 * unit * y, width * p * scale, q)
-  prove p * scale > 0
+
+  // The point is no farther aside than the tip.
+  prove 2 * unit * y <= width * p * scale
   prove (width * q) * (p * scale) < (2 * gap * unit) * (p * scale)
-  mul_monotonic(gap * scale, x, p)
 }
 
 proof fn squares_keep_order(a: Int, b: Int) {
