@@ -98,9 +98,16 @@ pub fn Network.new(scene: Scene, suns: [Bearing], max_mirrors: Int, minimum: Lig
 }
 
 fn Network.winner(self, scene: Scene, sun: Bearing) -> Winner {
-  lights = @lights(scene, sun)
-  best = lights.find_max_by(light => light) else panic("direct sun is always a route")
-  Winner { sun, chain: @routes[best].chain, light: lights[best] }
+  sunbeams = sunbeams_of(scene, sun)
+  var best = 0, most: Light = 0
+  for index, route in @routes {
+    // Most routes couldn't win even in full sun, and needn't be aimed.
+    if light_of(scene, route.open, route.gain) <= most { continue }
+    light = @light(scene, sun, sunbeams, route)
+    if light > most { (best, most) = (index, light) }
+  }
+
+  Winner { sun, chain: @routes[best].chain, light: most }
 }
 
 // A route that was outdone can still tie with a winner, when the light that they're fed is narrow,
@@ -237,13 +244,19 @@ pub fn Network.chain(self, index: Size) -> read Chain { @routes[index].chain }
 
 // Returns the light that each chain would bring with the sun at this bearing.
 pub fn Network.lights(self, scene: Scene, sun: Bearing) -> List<Light> {
-  sunbeams = List.filled_by(scene.mirrors.size, i => optics.leg(scene, :sun(sun), :mirror(i)))
-  @routes.map(route => {
-    open = match route.chain.first() {
-      some(first) => @passing(scene, sunbeams[first], route) else return 0
-      none => optics.leg(scene, :sun(sun), :window).open
-    }
+  sunbeams = sunbeams_of(scene, sun)
+  @routes.map(route => @light(scene, sun, sunbeams, route))
+}
 
-    light_of(scene, open, route.gain)
-  })
+fn sunbeams_of(scene: Scene, sun: Bearing) -> List<Leg> {
+  List.filled_by(scene.mirrors.size, index => optics.leg(scene, :sun(sun), :mirror(index)))
+}
+
+fn Network.light(self, scene: Scene, sun: Bearing, sunbeams: [Leg], route: Route) -> Light {
+  open = match route.chain.first() {
+    some(first) => @passing(scene, sunbeams[first], route) else return 0
+    none => optics.leg(scene, :sun(sun), :window).open
+  }
+
+  light_of(scene, open, route.gain)
 }
