@@ -26,7 +26,8 @@ None.
 - The margin is a percentage of the light that the working chain brings in at the window in that
   same minute.
 - One chain has the job at a time, and only its light is counted. Direct sun competes as a chain
-  with no mirrors, and is drawn in the room even when it doesn't have the job.
+  with no mirrors, and is drawn in the room even when it doesn't have the job, or is too faint
+  for the minute to count as lit.
 - Among equally bright chains, a new job goes to the one with the fewest mirrors, and then to the one
   whose mirrors come first in the scene. A tie never takes the job from a working chain.
 - A chain uses each mirror once. Each mirror aims at the middle of the next, or of the window.

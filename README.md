@@ -47,25 +47,47 @@ with y upward. Angles are in degrees: 0 is to the right, 90 is up and 180 is to 
   front, at equal angles. It's only given up on when no turn would do. Working out the directions
   that it's given is only tested.
 - **A mirror's reach.** The angle found for its shadow is the squarest to the beam that it can turn
-  within its limits, with its front or its back. Making a shadow from that angle, and so keeping
-  beams clear of mirrors, is only tested.
-- **Between jobs,** a mirror stays within its limits, and is in place when it's next needed. That
-  the jobs themselves are within the limits is checked again on every run.
-- **Handovers.** At each minute's choice, a chain is kept exactly until it fails or is beaten by the
-  margin, a new one is the brightest found, and it's dark only if none of those found works. Finding
-  the chains, rating their light and carrying the choice to the next minute are only tested.
+  within its limits, with its front or its back. That the shadow made from that angle takes no more
+  light than it should is only tested.
+- **Limits.** Every turn that a beam needs is within its mirror's limits, and no chain uses a mirror
+  twice. Between jobs, a mirror stays within its limits, and is in place when it's next needed.
+  Handing it its own jobs is only tested, though they're checked against its limits on every run.
+- **Walls.** Every point on the outline of the room or of a building, once its corners are rounded
+  to millimetres, is on a wall or in the window. That there are no other walls is only tested.
+- **Handovers.** Through the whole day, the last minute's chain is kept exactly until it fails or is
+  beaten by the margin, a new one is the brightest found, and the reason recorded is the true one.
+  A minute of daylight is dark only if none of the chains found works, and the night is always dark.
+  A lit minute's beam is its own chain's, under its own sun, and has passed the checks below. Finding
+  the chains, rating their light, breaking ties and placing the sun are only tested.
 - **The day adds up.** The lit total counts the minutes in which a chain has the job, and with the
   dark total it makes 1,440. The timetable's spells cover the day with no gap or overlap. Printing
   them is only tested.
 
 ## What's checked on every run
-Each beam, from the sky to the window, is checked against every wall in exact arithmetic, and the
-program would stop rather than use one that touched. It's proved that a beam which passes the check
-has no point in common with a wall. Turning outlines into walls is only tested.
+Each beam, from the sky to the window, is checked in exact arithmetic, and the program would stop
+rather than use one that failed. It's proved that a beam which passes:
+- has no point in common with a wall;
+- has none in common with a mirror at any turn within its limits, but for the mirrors at the two
+  ends of that stretch;
+- lands on the glass of each mirror in its chain, and leaves from the same place, and no part of the
+  stretch before or after is behind that mirror. Corners are rounded, so this allows a millimetre.
+
+The checks take each mirror's facing and limits as directions, to a billionth. Working those out from
+its angles is only tested. So is that a beam starts beyond the buildings and ends on the window, and
+that the checks never stop the program.
 
 ## What's only tested
-On generated courtyards, beams are compared with a plain ray tracer, the search with trying every
-chain, and whole days with the handover rule. The tracer turns each mirror through its limits, to
-see that it takes the light that it could touch, and at most 2 mm more. The sunshine in the
-courtyard and the light inside the room are compared with single rays. The scene's reader and the
-SVG are tested too.
+The generated sites have windows that face left, right and up or that slope, overlapping buildings,
+jagged rooms, mirrors that differ or that nearly touch, and shafts that take seven mirrors to get
+down. They range from a few metres across to a few kilometres.
+- **Beams** are compared with a plain ray tracer, and checked against the outlines as they were
+  given. The tracer turns each mirror through its limits, to see that it takes the light that it
+  could touch, and at most 2 mm more (3 mm on those sites).
+- **Whole days** are compared, minute by minute, with a model that tries every chain of any length.
+  It shares the optics of one stretch and one mirror with the program, but not the search or the
+  handover rule.
+- **The animation** is played back from the SVG's text. In each frame the light stops at the walls,
+  each mirror is within its limits, and the beam meets just the mirrors that the timetable names, at
+  their fronts. The beam and the captions show light in just the minutes that it calls lit.
+- The sunshine in the courtyard and the light inside the room are compared with single rays. The
+  scene's reader and the command line are tested too.
