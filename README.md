@@ -54,7 +54,7 @@ with y upward. Angles are in degrees: 0 is to the right, 90 is up and 180 is to 
   Handing it its own jobs is only tested, though they're checked against its limits on every run.
 - **Walls.** Every point on the outline of the room or of a building, once its corners are rounded
   to millimetres, is on a wall or in the window. That there are no other walls is only tested.
-- **Handovers.** Through the whole day, the last minute's chain is kept exactly until it fails or is
+- **Handovers.** Through the whole day, a working chain is kept exactly until it fails or is
   beaten by the margin, a new one is the brightest found, and the reason recorded is the true one.
   A minute of daylight is dark only if none of the chains found works, and the night is always dark.
   A lit minute's beam is its own chain's, under its own sun, and has passed the checks below. Finding
