@@ -44,6 +44,14 @@ test "a window that just misses its wall is refused, and not left dark all day" 
     == "accepted"
 }
 
+test "so is one that just misses a wall of two storeys, or misses a wall for part of its height" {
+  storeys = "{box(0.001, 0.0, 8.0, 2.0)}, {box(0.001, 2.0, 8.0, 10.0)}"
+  leaning = `{"name": "block", "outline": [[0, 0], [8, 0], [8, 10], [0.026, 10], [0, 1.5]]}`
+  block = `{"name": "block", "outline": [[0, 0], [8, 0], [8, 10], [0, 10]]}`
+  source = yard_json([]).replace(block, each(storeys[..], leaning))
+  expect refusal(source) == "a wall covers the window: make the window's ends corners of it"
+}
+
 test "outlines have to enclose something" {
   expect refusal(yard_json([]).replace("[6, 0.5], [6, 3]", "[6, 3], [6, 0.5]"))
     == "the room's outline is flat, or crosses itself"
