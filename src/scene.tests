@@ -1,5 +1,8 @@
+import random
+import ./optics
 import ./samples { box, mirror, yard, yard_json }
-import ./sites { Layout }
+import ./sites { Layout, Site }
+import ./sun { Time }
 
 fn refusal(source: Str) -> Text {
   _ = read(source) catch e { return e.message }
@@ -80,4 +83,48 @@ test "the walls are the outlines as they were given, less the window" (layout: L
 
 fn is_part_of(piece: Segment, wall: Segment) -> Bool {
   wall.distance(piece.from.vector()) < 1e-6 and wall.distance(piece.to.vector()) < 1e-6
+}
+
+// How many millimetres of level sun from the left get in at the window.
+fn level_light(scene: Scene) -> Int {
+  optics.leg(scene, :sun(-angles.half_circle), :window).open.width()
+}
+
+test "a face that's drawn through the window takes next to none of its light, or is refused" (
+  seed: u64,
+) {
+  var rng = random.new(seed)
+  slope = rng.float() * 2.0 - 1.0
+  (sill, head) = (rng.between(500, 1500), rng.between(2000, 4000))
+  [from, to] = [sill, head].map(y => on_slope(slope, y, set_back: 0)) else panic("there are two")
+  alone = Site {
+    buildings: [],
+    room: [from, Point { x: 9000, y: sill }, Point { x: 9000, y: head }, to],
+    window: Segment { from, to },
+    mounts: [],
+    sun: [(Time { minutes: 0 }, 1), (Time { minutes: 60 }, 179)],
+  }
+
+  // The face is in up to five storeys. Each corner is rounded, and may be set back a little.
+  heights = ([0, 5000] + List.filled_by(rng.below(5), _ => rng.between(1, 4999))).sorted()
+  play = rng.between(0, 8)
+  face = heights.map(y => on_slope(slope, y, set_back: rng.between(0, play)))
+  storeys = List.filled_by(face.size - 1, i => house_behind(face[i..i + 2]))
+  if (read(Site { ..alone, buildings: storeys }.json()) catch _ { none }) is some(scene) {
+    expect level_light(scene) * 100 >= level_light(alone.scene()) * 96
+  }
+
+  // Doing as the refusal says always works.
+  mended =
+    face.filter(corner => corner.y < sill) + [from, to] + face.filter(corner => corner.y > head)
+  expect level_light(Site { ..alone, buildings: [house_behind(mended)] }.scene())
+    >= level_light(alone.scene()) - 2
+}
+
+fn on_slope(slope: F64, y: Int, set_back: Int) -> Point {
+  Point.nearest(vec2(slope * F64(y) + F64(set_back), F64(y)))
+}
+
+fn house_behind(face: [Point]) -> List<Point> {
+  copy face + [Point { x: 10_000, y: face[face.size - 1].y }, Point { x: 10_000, y: face[0].y }]
 }
