@@ -39,6 +39,8 @@ None.
   in its table on.
 - Lengths are rounded to millimetres, and a beam keeps a millimetre or two from every edge. It also
   avoids glass that has a wall within a millimetre behind it, as in a sharp corner of the room.
+- A scene is refused if the buildings' sides run within 1.5 mm of the glass, without being in line
+  with it, for more than a fiftieth of the window and more than 5 mm.
 - Places are within 10 km of the origin, and a mirror is at least 1 cm wide.
 - Mirrors start the day at rest. An idle one stays put until 20 minutes before its next job.
 - The animation loops from 20 minutes before sunrise to 20 after sunset. A viewer that can't animate

@@ -38,7 +38,7 @@ with y upward. Angles are in degrees: 0 is to the right, 90 is up and 180 is to 
 | `title` | Optional. |
 | `buildings` | Each has a `name` and an `outline` of corners. They may overlap. Draw the ground as one. |
 | `room` | An outline, which is hollowed out of the buildings. |
-| `window` | Its two ends, on a side of the room that meets the open air. If it slopes, make them corners of the room and of the building. |
+| `window` | Its two ends, on a side of the room that meets the open air. If it slopes, make them corners of the room and of one building. |
 | `mirrors` | Each has a `name`, a pivot `at`, a `width`, the way it `faces` at rest, how far it can `swivel` to either side, and a `reflectivity` (0.9 if left out). It needs a clear circle as wide as itself, and shades other beams wherever it can swing to. |
 | `sun` | Two or more of `time` and `angle`, in order. The sun moves evenly between them. |
 

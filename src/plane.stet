@@ -33,6 +33,25 @@ pub fn Segment.nearest(self, place: Vec2<F64>) -> Vec2<F64> {
 
 pub fn Segment.distance(self, place: Vec2<F64>) -> F64 { (@nearest(place) - place).length() }
 
+// Returns how much of the segment's length has the other one beside it, within `gap` to either
+// side.
+pub fn Segment.length_beside(self, other: Segment, gap: F64) -> F64 {
+  forward = @vector() / @length()
+  (from, to) = (other.from.vector() - @from.vector(), other.to.vector() - @from.vector())
+  (first, last) = (forward.cross(from), forward.cross(to))
+  if min(first, last) >= gap or max(first, last) <= -gap { return 0.0 }
+
+  // These are the shares of the other's length between which it's that near to this one's line.
+  shares = if first == last {
+    [0.0, 1.0]
+  } else {
+    [-gap, gap].map(edge => (edge - first) / (last - first))
+  }
+
+  ends = shares.map(share => forward.dot(from.mix(to, share.clamp(0.0, 1.0))).clamp(0.0, @length()))
+  (ends[1] - ends[0]).abs()
+}
+
 // A direction to measure along. It needn't have unit length.
 pub type Span = Int where -1_000_000_000 <= it <= 1_000_000_000
 pub data Axis { x: Span, y: Span }

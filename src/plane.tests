@@ -16,6 +16,14 @@ test "segments on one line touch only if they overlap" {
   expect not segment(0, 0, 5, 5).touches(segment(6, 6, 9, 9))
 }
 
+test "a segment is beside another for as long as it's both near and alongside" {
+  glass = segment(0, 0, 0, 100)
+  expect glass.length_beside(segment(each(-1, 1), 140, 1, 60), gap: 1.5) == 40.0
+  expect glass.length_beside(segment(-6, 0, 6, 100), gap: 1.5) == 25.0
+  expect glass.length_beside(segment(-50, 30, 50, 30), gap: 1.5) == 0.0
+  expect glass.length_beside(each(segment(2, 0, 2, 100), segment(0, 100, 0, 200)), gap: 1.5) == 0.0
+}
+
 // A small grid makes corners coincide and line up.
 type Small = Int where 0 <= it <= 5
 data Spot { x: Small, y: Small }

@@ -158,10 +158,12 @@ fn Scene.check_window(self) {
     fail Invalid { message: "the window opens into {solid.name}: draw the room out to its face" }
   }
 
-  // Rounding to millimetres can leave a sloping window a hair off its wall, which then isn't cut.
-  quarter = @window.vector() / 4.0
-  probes = [@window.middle() - quarter, @window.middle() + quarter]
-  if @walls.any(wall => probes.all(probe => wall.distance(probe) < 1.5)) {
+  // Rounding to millimetres can leave a sloping window up to 1.5 mm off its wall, which then isn't
+  // cut. Any wall that meets the window is that near to a little of it, and does no harm.
+  covered = @buildings
+    .flat_map(building => outlines.walls(building.outline, @window))
+    .sum(wall => @window.length_beside(wall, gap: 1.5))
+  if covered > max(@window.length() / 50.0, 5.0) {
     fail Invalid { message: "a wall covers the window: make the window's ends corners of it" }
   }
 }

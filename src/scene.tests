@@ -55,6 +55,11 @@ test "so is one that just misses a wall of two storeys, or misses a wall for par
   expect refusal(source) == "a wall covers the window: make the window's ends corners of it"
 }
 
+test "a sharp corner of the room, or a joint between buildings, doesn't count as covering it" {
+  sharp = yard_json([]).replace("[0, 0.5], [6, 0.5]", "[0, 1.5], [0.01, 2], [6, 2]")
+  expect refusal(each(sharp, yard_json([], [box(0.0, 1.8, 8.0, 2.0)]))) == "accepted"
+}
+
 test "outlines have to enclose something" {
   expect refusal(yard_json([]).replace("[6, 0.5], [6, 3]", "[6, 3], [6, 0.5]"))
     == "the room's outline is flat, or crosses itself"
