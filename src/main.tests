@@ -220,3 +220,23 @@ test "even a fixed mirror needs a clear circle" with scenarios {
   stderr = "sunlight: scene: mirror fin must be half its width from every wall\n"
   expect_run([fin], [("12:00", 90), ("13:00", 90)], CommandResult { exit_code: 1, stderr })
 }
+
+test "a mirror that hardly turns is at 0.0°, and not at -0.0°" with scenarios {
+  stdout = """
+    Sunlight into the basement
+
+    From   To     Minutes  Room  Light  Chain  Handover
+    00:00  12:00      720  dark         night
+    12:00  13:00       60  lit   63.4%  low
+    13:00  24:00      660  dark         night
+
+    60 lit + 1380 dark = 1440 minutes
+
+    Mirror  Minutes   Limit  Turned
+    low          60  ±20.0°  0.0°
+
+    """
+
+  low = mirror("low", -4.0, each(1.999, 2.001), faces: 45, swivel: 20)
+  expect_run([low], [("12:00", 90), ("13:00", 90)], CommandResult { stdout })
+}
