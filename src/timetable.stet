@@ -30,7 +30,7 @@ fn path_of(scene: Scene, chain: Chain) -> Text {
 
 pub fn percent(light: Light) -> Text { "{(F64(light) / 10_000.0).to_fixed(1)}%" }
 
-fn degrees(turn: Turn) -> Text { "{angles.in_degrees(turn).to_fixed(1)}°" }
+fn degrees(turn: Turn) -> Text { "{angles.in_degrees(turn).round_to(1).to_fixed(1)}°" }
 
 fn span(low: Str, high: Str) -> Text {
   if low == high { low } else { "{low} to {high}" }
