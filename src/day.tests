@@ -1,4 +1,5 @@
-import ./samples { mirror, random_yard, yard }
+import tasks
+import ./samples { box, mirror, random_yard, yard }
 import ./lanes { Lanes }
 import ./optics { Leg }
 import ./sites { Layout }
@@ -85,6 +86,22 @@ test "the generated sites are lit through every kind of window, and by chains of
 
   expect inward.keys().sorted() == [(-1, -1), (-1, 0), (-1, 1), (0, -1), (1, -1), (1, 0), (1, 1)]
   expect lengths.keys().sorted() == [0, 1, 2, 3, 4, 5, 6, 7]
+}
+
+// Fails if that takes more than a few seconds.
+fn plan_quickly(scene: Scene) -> Day {
+  limits = tasks.Limits { cpu: :total(5s) }
+  tasks.isolated(limits, () => plan(scene, Policy { minimum: 20_000, margin: 1000 }, 8))
+}
+
+test "a few wires across the yard don't hold up the search" {
+  mirrors = List.filled_by(
+    20,
+    i => mirror("m{i}", if i % 2 == 0 { -0.6 } else { -7.4 }, 3.0 + F64(i) * 0.75),
+  )
+
+  wires = List.filled_by(12, i => box(-4.0, 3.0 + F64(i), -3.98, 3.02 + F64(i)))
+  expect plan_quickly(yard(mirrors, wires)).count(slot => slot.duty is not none) == 719
 }
 
 // The rest is a model of the whole day, written from NOTES.md. It has no search and no Policy, and
