@@ -104,6 +104,10 @@ test "a few wires across the yard don't hold up the search" {
   expect plan_quickly(yard(mirrors, wires)).count(slot => slot.duty is not none) == 719
 }
 
+test "a day is planned in seconds, however the beams are cut up" (seed: u64) {
+  expect plan_quickly(sites.railed(seed, most_mirrors: 40).scene()).size == minutes_per_day
+}
+
 // The rest is a model of the whole day, written from NOTES.md. It has no search and no Policy, and
 // just follows the sun forward down every chain there is.
 data Offer { chain: Chain, light: Int }

@@ -208,13 +208,34 @@ pub fn huddle(seed: u64) -> Site {
   site
 }
 
-pub type Layout = court | maze | huddle
+// A yard that's strung with up to 60 rails, which cut each beam into strips. It has from half of
+// `most_mirrors` to all of them, which differ, and can mostly see each other.
+pub fn railed(seed: u64, most_mirrors: Int) -> Site {
+  var rng = random.new(seed)
+  grid = Grid.random(edit rng)
+  var site = house(edit rng, grid)
+  for _ in 0..rng.between(5, 60) {
+    (x, y) = (rng.between(-110, -10), rng.between(-60, 60))
+    site.buildings.push(grid.box(x, y, x + 1, y + 1))
+  }
+
+  count = rng.between(most_mirrors / 2, most_mirrors)
+  while site.mounts.size < count {
+    at = grid.point(rng.between(-130, -5), rng.between(-80, 80))
+    site.try_mount(edit rng, at, grid.length(rng.between(8, 16)), 180.0)
+  }
+
+  site
+}
+
+pub type Layout = court | maze | huddle | railed
 
 pub fn generate(layout: Layout, seed: u64) -> Site {
   match layout {
     :court => court(seed)
     :maze => maze(seed)
     :huddle => huddle(seed)
+    :railed => railed(seed, most_mirrors: 7)
   }
 }
 
