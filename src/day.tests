@@ -1,7 +1,6 @@
 import tasks
 import ./samples { box, mirror, random_yard, yard }
-import ./lanes { Lanes }
-import ./optics { Leg }
+import ./offers { Offer, all_offers }
 import ./sites { Layout }
 
 fn handovers(day: Day) -> Int {
@@ -108,55 +107,14 @@ test "a day is planned in seconds, however the beams are cut up" (seed: u64) {
   expect plan_quickly(sites.railed(seed, most_mirrors: 40).scene()).size == minutes_per_day
 }
 
-// The rest is a model of the whole day, written from NOTES.md. It has no search and no Policy, and
-// just follows the sun forward down every chain there is.
-data Offer { chain: Chain, light: Int }
-
-// `open` is what's left of the light on `arriving`, which ends at the chain's last mirror.
-fn follow(scene: Scene, chain: Chain, arriving: Leg, open: Lanes, most: Int) -> List<Offer> {
-  var offers = List<Offer>()
-  if open.width() == 0 or chain.size > most { return offers }
-  last = chain[chain.size - 1]
-  for next in 0..scene.mirrors.size {
-    if next != last and chain.has(next) { continue }
-    leaving = optics.leg(scene, :mirror(last), if next == last { :window } else { :mirror(next) })
-    bounce = optics.bounce(scene.mirrors[last], arriving, leaving) else continue
-    left = open.overlap(bounce.caught).flipped().overlap(leaving.open)
-    if next == last {
-      offers.push(offer(scene, chain, left))
-    } else {
-      offers.append(follow(scene, chain + [next], leaving, left, most))
-    }
-  }
-
-  offers
-}
-
-fn offer(scene: Scene, chain: Chain, open: Lanes) -> Offer {
-  var gain = 1.0
-  for _, index in reverse chain { gain *= scene.mirrors[index].reflectivity }
-  share = F64(open.width()) * gain / scene.window.length()
-  Offer { chain, light: (share * 1e6).round().to_int() else panic("it's finite") }
-}
-
-// Brightest first, then by fewest mirrors, and then by their order in the scene.
-fn all_offers(scene: Scene, bearing: Bearing, most: Int) -> List<Offer> {
-  var offers: List<Offer> = [offer(scene, [], optics.leg(scene, :sun(bearing), :window).open)]
-  for first in 0..scene.mirrors.size {
-    sunbeam = optics.leg(scene, :sun(bearing), :mirror(first))
-    offers.append(follow(scene, [first], sunbeam, sunbeam.open, most))
-  }
-
-  offers.sorted_by(each => (-each.light, each.chain.size, each.chain[..]))
-}
-
+// A model of the whole day, written from NOTES.md. It has no search and no Policy.
 fn expect_model_day(scene: Scene, minimum: Light, margin_percent: Percent?, most: Int) {
   margin = margin_percent else 0
   var before: Chain? = none
   for minute, slot in plan(scene, Policy { minimum, margin: margin * 100 }, most) {
     expect slot.sun == sun.bearing_at(scene.sun, minute)
-    offers = if slot.sun is some(bearing) { all_offers(scene, bearing, most) } else { [] }
-    working = offers.filter(each => each.light >= minimum)
+    offered = if slot.sun is some(bearing) { all_offers(scene, bearing, most) } else { [] }
+    working = offered.filter(each => each.light >= minimum)
     best = working.first() else {
       expect slot.duty is none
       before = none

@@ -1,0 +1,46 @@
+// A model of the search, which just follows the sun forward down every chain there is.
+import ./angles { Bearing }
+import ./chains { Chain }
+import ./lanes { Lanes }
+import ./optics { Leg }
+import ./scene { Scene }
+
+pub data Offer { chain: Chain, light: Int }
+
+// `open` is what's left of the light on `arriving`, which ends at the chain's last mirror.
+fn follow(scene: Scene, chain: Chain, arriving: Leg, open: Lanes, most: Int) -> List<Offer> {
+  var found = List<Offer>()
+  if open.width() == 0 or chain.size > most { return found }
+  last = chain[chain.size - 1]
+  for next in 0..scene.mirrors.size {
+    if next != last and chain.has(next) { continue }
+    leaving = optics.leg(scene, :mirror(last), if next == last { :window } else { :mirror(next) })
+    bounce = optics.bounce(scene.mirrors[last], arriving, leaving) else continue
+    left = open.overlap(bounce.caught).flipped().overlap(leaving.open)
+    if next == last {
+      found.push(offer(scene, chain, left))
+    } else {
+      found.append(follow(scene, chain + [next], leaving, left, most))
+    }
+  }
+
+  found
+}
+
+fn offer(scene: Scene, chain: Chain, open: Lanes) -> Offer {
+  var gain = 1.0
+  for _, index in reverse chain { gain *= scene.mirrors[index].reflectivity }
+  share = F64(open.width()) * gain / scene.window.length()
+  Offer { chain, light: (share * 1e6).round().to_int() else panic("it's finite") }
+}
+
+// Brightest first, then by fewest mirrors, and then by their order in the scene.
+pub fn all_offers(scene: Scene, bearing: Bearing, most: Int) -> List<Offer> {
+  var found: List<Offer> = [offer(scene, [], optics.leg(scene, :sun(bearing), :window).open)]
+  for first in 0..scene.mirrors.size {
+    sunbeam = optics.leg(scene, :sun(bearing), :mirror(first))
+    found.append(follow(scene, [first], sunbeam, sunbeam.open, most))
+  }
+
+  found.sorted_by(each => (-each.light, each.chain.size, each.chain[..]))
+}
