@@ -23,7 +23,7 @@ Light is a percentage of what the sun would bring if it shone squarely on the wh
 |-|-|-|
 | `--margin PERCENT` | 10 | A rival takes over when it's at least this much brighter than the working chain. |
 | `--min-light PERCENT` | 2 | A chain works if it brings at least this much light. |
-| `--max-mirrors N` | 8 | The longest chain. Raising it is slow only with dozens of near-perfect mirrors. |
+| `--max-mirrors N` | 8 | The longest chain. Raising it can be very slow with 20 or more near-perfect mirrors. |
 | `--seconds N` | 40 | How long the animation takes. |
 
 It exits with 1 for a bad scene, 2 for a bad command line or a file that it can't read, and 3 if it
@@ -78,8 +78,8 @@ that the checks never stop the program.
 
 ## What's only tested
 The generated sites have windows that face left, right and up or that slope, overlapping buildings,
-jagged rooms, mirrors that differ or that nearly touch, and shafts that take seven mirrors to get
-down. They range from a few metres across to a few kilometres.
+jagged rooms, mirrors that differ or that nearly touch, yards full of rails, and shafts that take
+seven mirrors to get down. They range from a few metres across to a few kilometres.
 - **Beams** are compared with a plain ray tracer, and checked against the outlines as they were
   given. The tracer turns each mirror through its limits, to see that it takes the light that it
   could touch, and at most 2 mm more (3 mm on those sites).

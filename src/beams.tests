@@ -1,4 +1,4 @@
-import ./chains { Network }
+import ./offers { short_chains, varied_network }
 import ./samples { box, crowded_yard, mirror, random_yard, yard }
 import ./scene { Mirror }
 import ./sites { Layout }
@@ -134,7 +134,7 @@ test "a beam is just the rays that arrive, less a few millimetres at each edge" 
 ) {
   scene = random_yard(seed)
   sun = sun_of(exact, is_round)
-  network = Network(scene, [sun], max_mirrors: 3, minimum: 1)
+  network = varied_network(scene, sun, most: 3)
   for index, light in network.lights(scene, sun) {
     chain = network.chain(index)
     beam = trace(scene, chain, sun) else {
@@ -145,19 +145,6 @@ test "a beam is just the rays that arrive, less a few millimetres at each edge" 
     expect light == beam.entering.width() * 1000 * 9.pow(chain.size) / 10.pow(chain.size)
     expect_rays_agree(scene, chain, sun, beam, slack: 3)
   }
-}
-
-// Every chain of up to two mirrors, which between them have each kind of leg. The search would
-// leave out one that's wrongly all in shadow.
-fn short_chains(scene: Scene) -> List<Chain> {
-  var found: List<Chain> = [[]]
-  for first in 0..scene.mirrors.size {
-    for last in 0..scene.mirrors.size {
-      found.push(if first == last { [first] } else { [first, last] })
-    }
-  }
-
-  found
 }
 
 test "a mirror takes just the rays that it could touch within its limits" (
@@ -182,8 +169,8 @@ fn in_microns(from: Vector, to: Vector) -> Segment {
 test "no beam that's drawn touches a mirror, however that's turned" (seed: u64) {
   scene = crowded_yard(seed)
   suns = List.filled_by(11, step => sun_of(step + 1, is_round: true))
-  network = Network(scene, suns, max_mirrors: 3, minimum: 1)
   for sun in suns {
+    network = varied_network(scene, sun, most: 3)
     for index, light in network.lights(scene, sun) {
       if light == 0 { continue }
       chain = network.chain(index)
@@ -251,7 +238,7 @@ test "a beam is the rays that arrive, whatever the window and the mirrors are li
   site = sites.generate(layout, seed)
   scene = site.scene()
   sun = sun_of(exact, is_round)
-  network = Network(scene, [sun], max_mirrors: 8, minimum: 1)
+  network = varied_network(scene, sun, most: 8)
   for index, light in network.lights(scene, sun) {
     chain = network.chain(index)
     beam = trace(scene, chain, sun) else {
@@ -264,10 +251,6 @@ test "a beam is the rays that arrive, whatever the window and the mirrors are li
     expect (F64(light) - share * 1e6).abs() < 0.501
     expect_sampled_rays_agree(scene, chain, sun, beam)
   }
-
-  for chain in short_chains(scene) {
-    if trace(scene, chain, sun) is some(beam) { expect_sampled_rays_agree(scene, chain, sun, beam) }
-  }
 }
 
 test "a beam stays in the open air, going by the outlines as they were given" (
@@ -278,8 +261,8 @@ test "a beam stays in the open air, going by the outlines as they were given" (
   scene = site.scene()
   masonry = site.masonry()
   suns = List.filled_by(11, step => sun_of(step + 1, is_round: true))
-  network = Network(scene, suns, max_mirrors: 8, minimum: 1)
   for sun in suns {
+    network = varied_network(scene, sun, most: 8)
     for index in 0..network.lights(scene, sun).size {
       beam = trace(scene, network.chain(index), sun) else continue
       for patch in beam.ribbons.flat_map(ribbon => copy ribbon) {

@@ -5,6 +5,7 @@ import ./chains { Chain, Light, Network }
 import ./handover { Policy }
 import ./scene { Scene }
 import ./sun { minutes_per_day }
+import ./search
 
 // How a chain came to have the job in a given minute.
 pub type Cause = kept | ended_darkness | replaced_failed | beat_margin
@@ -19,7 +20,7 @@ pub type Day = List<Slot> where it.size == minutes_per_day
 
 pub fn plan(scene: Scene, policy: Policy, max_mirrors: Int) -> Day {
   suns = List.filled_by(minutes_per_day, minute => sun.bearing_at(scene.sun, minute))
-  network = Network(scene, suns.filter_map(bearing => bearing), max_mirrors, policy.minimum)
+  network = search.network(scene, suns.filter_map(bearing => bearing), max_mirrors, policy.minimum)
   play(scene, network, policy, suns)
 }
 

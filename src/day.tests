@@ -35,7 +35,7 @@ test "all day, a chain is kept until it fails or is beaten, and no light is pass
   scene = random_yard(seed)
   minimum = least * 10_000
   day = plan(scene, Policy { minimum, margin: (margin - 1) * 100 }, 3)
-  network = Network(scene, day.filter_map(slot => slot.sun), 3, minimum: 1)
+  network = search.network(scene, day.filter_map(slot => slot.sun), 3, minimum: 1)
   for minute, slot in day {
     bearing = slot.sun else {
       expect slot.duty is none and not 360 < minute < 1080

@@ -47,6 +47,19 @@ pub fn Lanes.overlap(self, other: Lanes) -> Lanes {
   Lanes { strips }
 }
 
+pub fn Lanes.union(self, other: Lanes) -> Lanes {
+  var strips = List<Lane>()
+  for lane in (@strips + other.strips).sorted_by(each => each.low) {
+    if edit strips.last() is some(last) and lane.low <= last.high {
+      last.high = max(last.high, lane.high)
+    } else {
+      strips.push(lane)
+    }
+  }
+
+  Lanes { strips }
+}
+
 pub fn Lanes.covers(self, other: Lanes) -> Bool {
   other.strips.all(
     theirs => @strips.any(mine => mine.low <= theirs.low and theirs.high <= mine.high)

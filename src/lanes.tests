@@ -28,6 +28,8 @@ test "lanes agree with a list of lit millimetres" (first: List<Shadow>, second: 
   expect lanes.width() == model(first).size
   expect cells(lanes.flipped()) == model(first).map(cell => -1 - cell).reversed()
   expect lanes.overlap(shaded(second)) == shaded(first + second)
+  expect cells(lanes.union(shaded(second))) == Set.of(model(first) + model(second)).keys().sorted()
+  expect lanes.union(shaded(second)).covers(lanes)
   expect lanes.covers(shaded(second)) == model(second).all(cell => model(first).has(cell))
 }
 

@@ -1,6 +1,6 @@
 // A model of the search, which just follows the sun forward down every chain there is.
 import ./angles { Bearing }
-import ./chains { Chain }
+import ./chains { Chain, Network }
 import ./lanes { Lanes }
 import ./optics { Leg }
 import ./scene { Scene }
@@ -43,4 +43,30 @@ pub fn all_offers(scene: Scene, bearing: Bearing, most: Int) -> List<Offer> {
   }
 
   found.sorted_by(each => (-each.light, each.chain.size, each.chain[..]))
+}
+
+// Every chain of up to two mirrors, lit or not, which between them have each kind of leg.
+pub fn short_chains(scene: Scene) -> List<Chain> {
+  var found: List<Chain> = [[]]
+  for first in 0..scene.mirrors.size {
+    for last in 0..scene.mirrors.size {
+      found.push(if first == last { [first] } else { [first, last] })
+    }
+  }
+
+  found
+}
+
+// The short chains, and the brightest of each greater length that begins with each of them. The
+// search would only give a test the winner.
+pub fn varied_network(scene: Scene, bearing: Bearing, most: Int) -> Network {
+  var routes = short_chains(scene), seen = Set<(Size, Size, Size)>()
+  for each in all_offers(scene, bearing, most) {
+    if each.chain.size <= 2 or each.light == 0 { continue }
+    kind = (each.chain[0], each.chain[1], each.chain.size)
+    if not seen.has(kind) { routes.push(each.chain) }
+    seen.add(kind)
+  }
+
+  Network { legs: chains.legs_of(scene), routes }
 }

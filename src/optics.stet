@@ -99,3 +99,11 @@ pub fn bounce(mirror: Mirror, arriving: Leg, leaving: Leg) -> Bounce? {
   squareness = -arriving.heading.dot(mirror.normal(turn))
   Bounce { turn, caught: Lanes.within((mirror.radius - clearance) * squareness) }
 }
+
+// Returns `leaving` with just the light that the mirror passes on to it, or none if there's none.
+pub fn relay(mirror: Mirror, arriving: Leg, leaving: Leg) -> Leg? {
+  if arriving.open.strips.is_empty() { return none }
+  caught = (try bounce(mirror, arriving, leaving)).caught
+  open = arriving.open.overlap(caught).flipped().overlap(leaving.open)
+  if open.strips.is_empty() { none } else { Leg { ..leaving, open } }
+}

@@ -1,10 +1,10 @@
-import ./optics { Source }
+import ./optics { Target }
 import ./samples { box, mirror, random_yard, yard }
 
 fn lights_at(scene: Scene, degrees: Int, max_mirrors: Int = 4) -> List<(Chain, Light)> {
-  network = Network(scene, [degrees * angles.degree], max_mirrors, minimum: 1)
-  lights = network.lights(scene, degrees * angles.degree)
-  List.filled_by(lights.size, i => (copy network.chain(i), lights[i])).filter(pair => pair.1 > 0)
+  found = network(scene, [degrees * angles.degree], max_mirrors, minimum: 1)
+  lights = found.lights(scene, degrees * angles.degree)
+  List.filled_by(lights.size, i => (copy found.chain(i), lights[i])).filter(pair => pair.1 > 0)
 }
 
 test "direct sun is a chain with no mirrors" { expect lights_at(yard([]), 120) == [([], 496_000)] }
@@ -26,7 +26,7 @@ test "a chain never comes back to a mirror, even if that would be brightest" {
   // The sun only grazes `a` on its way to the window. `back` could return it to `a` more squarely.
   scene = yard([mirror("a", -4.0, 2.0), mirror("back", -1.0, 5.0, faces: 225, swivel: 1)])
   found = lights_at(scene, 178)
-  expect found.map(pair => pair.0) == [[], [0]]
+  expect found.map(pair => pair.0) == [[]]
   expect found.all(pair => pair.1 < slow_light(scene, 178 * angles.degree, [0, 1, 0]))
 }
 

@@ -1,0 +1,109 @@
+// The most light that could get from each leg to the window, which tells the search where not to
+// look. A prospect that promises too much only costs time, but none may promise too little.
+//
+// Only a chain's first leg follows the sun, so these are worked out once, backward from the window.
+import ./chains { Legs, Light, gain_of, light_of }
+import ./lanes { Lanes }
+import ./optics
+import ./scene { Scene }
+
+// Covers some ways to the window that start down one leg, and use this many mirrors. They may come
+// back to a mirror, though no chain can.
+pub data Prospect {
+  mirrors: Size,
+  open: Lanes,  // No other strips of the leg get there.
+  gain: F64,    // They keep no more than this share of their brightness.
+  worth: F64,   // No one way brings more than this many millimetres of full sun.
+}
+
+// For each of the Legs, with the fewest mirrors first.
+pub type Prospects = List<List<List<Prospect>>>
+
+// The prospects of one length, by their leg.
+type Round = Map<(Size, Size), List<Prospect>>
+
+// Returns the most light that could arrive of a beam this wide that came by the mirrors `before`.
+pub fn Prospect.light(self, scene: Scene, before: [Size], width: Int) -> Light {
+  // `worth` is multiplied in another order than a chain's light, and could round lower.
+  most = @worth * gain_of(scene, before) * (1.0 + 1e-9)
+  light_of(scene, min(most, F64(width) * gain_of(scene, before, later: @gain)))
+}
+
+fn Prospect.outdoes(self, other: Prospect) -> Bool {
+  @gain >= other.gain and @worth >= other.worth and @open.covers(other.open)
+}
+
+fn Prospect.absorb(edit self, other: Prospect) {
+  @open = @open.union(other.open)
+  @gain = max(@gain, other.gain)
+  @worth = max(@worth, other.worth)
+}
+
+// `caught` is what lands on this prospect's first mirror of a beam from one more.
+fn Prospect.fed(self, caught: Lanes, reflectivity: F64) -> Prospect {
+  open = caught.overlap(@open.flipped())
+  gain = @gain * reflectivity
+  worth = min(@worth * reflectivity, F64(open.width()) * gain)
+  Prospect { mirrors: @mirrors + 1, open, gain, worth }
+}
+
+// Leaves out the ways that have more mirrors than `longest`, or couldn't bring `minimum`.
+//
+// Each rail or slat cuts different strips out of each way to the window, so that hardly any outdoes
+// another. A leg keeps `most_apart` prospects for each length of chain, and lumps the rest in.
+pub fn survey(
+  scene: Scene,
+  legs: Legs,
+  longest: Int,
+  minimum: Light,
+  most_apart: Size = 32,
+) -> Prospects {
+  count = scene.mirrors.size
+  var found = List.filled(count, List.filled(count, List<Prospect>())), round = Round()
+  for last, mirror in scene.mirrors {
+    (open, gain) = (legs[last][last].open, mirror.reflectivity)
+    round[(last, last)] = [Prospect { mirrors: 1, open, gain, worth: F64(open.width()) * gain }]
+  }
+
+  for length in 1..=longest {
+    for (from, to), rivals in round { found[from][to].extend(rivals) }
+    if length == longest { break }
+    round = next_round(scene, legs, round, found, minimum)
+    for _, edit rivals in round { condense(edit rivals, most_apart) }
+  }
+
+  found
+}
+
+// Feeds each prospect from one more mirror, and keeps those that nothing as short outdoes.
+fn next_round(scene: Scene, legs: Legs, round: Round, found: Prospects, minimum: Light) -> Round {
+  var longer = Round()
+  for (from, to), rivals in round {
+    for previous, mirror in scene.mirrors {
+      arriving = legs[previous][from]
+      if previous == from or previous == to or arriving.open.strips.is_empty() { continue }
+      bounce = optics.bounce(scene.mirrors[from], arriving, legs[from][to]) else continue
+      caught = arriving.open.overlap(bounce.caught)
+      for prospect in rivals {
+        fed = prospect.fed(caught, mirror.reflectivity)
+        if fed.light(scene, [], fed.open.width()) < minimum { continue }
+        if found[previous][from].any(shorter => shorter.outdoes(fed)) { continue }
+        admit(edit longer.get_or_insert((previous, from), []), fed)
+      }
+    }
+  }
+
+  longer
+}
+
+fn admit(edit rivals: List<Prospect>, take prospect: Prospect) {
+  if rivals.any(rival => rival.outdoes(prospect)) { return }
+  rivals.retain(rival => not prospect.outdoes(rival))
+  rivals.push(prospect)
+}
+
+fn condense(edit rivals: List<Prospect>, most_apart: Size) {
+  if rivals.size <= most_apart { return }
+  rivals.sort_by(rival => -rival.worth)
+  for dimmer in rivals.split_off(most_apart) { rivals[most_apart - 1].absorb(dimmer) }
+}

@@ -1,0 +1,33 @@
+import ./angles
+import ./offers
+import ./sites { Layout }
+
+type Degrees = Int where 1 <= it <= 179
+type Few = Int where 1 <= it <= 3
+
+// These sites are too small to fill a leg with the usual number of prospects.
+test "at each leg of each chain, some prospect promises its light, however they're lumped" (
+  layout: Layout,
+  seed: u64,
+  degrees: Degrees,
+  most_apart: Few,
+) {
+  scene = sites.generate(layout, seed).scene()
+  sun = degrees * angles.degree
+  legs = chains.legs_of(scene)
+  surveyed = survey(scene, legs, longest: 7, minimum: 1000, most_apart)
+  for offer in offers.all_offers(scene, sun, most: 7) {
+    chain = offer.chain
+    if chain.is_empty() or offer.light < 1000 { continue }
+    var leg = optics.leg(scene, :sun(sun), :mirror(chain[0]))
+    for at, from in chain {
+      to = chain.get(at + 1) else from
+      leg = optics.relay(scene.mirrors[from], leg, legs[from][to]) else panic("it's lit")
+      expect surveyed[from][to].any(prospect => {
+        width = leg.open.overlap(prospect.open).width()
+        prospect.mirrors <= chain.size - at
+          and prospect.light(scene, chain[..at], width) >= offer.light
+      })
+    }
+  }
+}

@@ -1,0 +1,118 @@
+// Finds the brightest chain for each sun. It follows the light forward from mirror to mirror, and
+// gives up on a chain as soon as its prospects show that no way of finishing it could win.
+import ./angles { Bearing }
+import ./chains { Chain, Legs, Light, Network, Sunbeams }
+import ./optics { Leg }
+import ./prospects { Prospects }
+import ./scene { Scene }
+
+// A mirror can't face two ways at once, so a chain that comes back to one is no use.
+spec fn uses_each_once(chain: Chain) -> Bool {
+  every i in 0..chain.size {
+    every j in 0..i { chain[i] != chain[j] }
+  }
+}
+
+// All that's fixed for one sun.
+data Search {
+  scene: read Scene,
+  legs: read Legs,
+  prospects: read Prospects,
+  sunbeams: Sunbeams,
+  longest: Int,
+}
+
+// The chain to beat.
+data Best { light: Int, chain: Chain }
+
+// The most light that a chain could end up with, and the fewest mirrors that could bring that much.
+data Hope { light: Light, mirrors: Size }
+
+// As in Legs, `next` is the same mirror again for the step to the window.
+data Step { next: Size, leaving: Leg, hope: Hope }
+
+// Finds chains of up to `max_mirrors` different mirrors. For each of `suns`, the brightest chain
+// there is will be among them, if it brings at least `minimum`. If several tie, the one that should
+// get the job will be, and will come before the others.
+pub fn network(scene: Scene, suns: [Bearing], max_mirrors: Int, minimum: Light) -> Network {
+  claim every chain in result.routes { uses_each_once(chain) }
+
+  legs = chains.legs_of(scene)
+  longest = min(max_mirrors, scene.mirrors.size)
+  surveyed = prospects.survey(scene, legs, longest, minimum)
+  var routes: List<Chain> = [[]], latest = Chain()
+  for sun in suns {
+    search = Search { scene, legs, prospects: surveyed, sunbeams: Sunbeams(scene, sun), longest }
+
+    latest = search.brightest(minimum, guess: latest)
+    if not routes.has(latest) { routes.push(latest) }
+  }
+
+  routes.sort_by(chain => (chain.size, chain[..]))
+  Network { legs, routes }
+}
+
+// Returns direct sun if no chain works. A good `guess` ends most other chains early.
+fn Search.brightest(self, minimum: Light, guess: Chain) -> Chain {
+  proved require uses_each_once(guess)
+
+  claim uses_each_once(result)
+
+  var best = Best { light: minimum - 1, chain: [] }
+  @consider([], edit best)
+  @consider(guess, edit best)
+  for first, sunbeam in @sunbeams.to_mirrors { @follow([first], sunbeam, edit best) }
+  best.chain
+}
+
+// The job goes to the most light, then to the fewest mirrors, and then to those that come first.
+fn Best.could_lose_to(self, start: Chain, hope: Hope) -> Bool {
+  (-hope.light, hope.mirrors, start[..]) < (-@light, @chain.size, @chain[..])
+}
+
+fn Search.consider(self, chain: Chain, edit best: Best) {
+  claim best.chain == chain or best.chain == old best.chain
+
+  light = chains.light_through(@scene, @legs, @sunbeams, chain)
+  if best.could_lose_to(chain, Hope { light, mirrors: chain.size }) { best = Best { light, chain } }
+}
+
+// Tries the chains that begin with `start`. `arriving` has the light that gets to its last mirror.
+fn Search.follow(self, start: Chain, arriving: Leg, edit best: Best) {
+  proved require uses_each_once(start), uses_each_once(best.chain)
+
+  claim uses_each_once(best.chain)
+
+  for step in @steps(start, arriving, best.light) {
+    longer = copy start + [step.next]
+    if step.next == start.last() {
+      @consider(start, edit best)
+    } else if not start.has(step.next) and best.could_lose_to(longer, step.hope) {
+      @follow(longer, step.leaving, edit best)
+    }
+  }
+}
+
+// Returns the ways on from `start` that could bring the light that's `needed`, likeliest first.
+fn Search.steps(self, start: Chain, arriving: Leg, needed: Int) -> List<Step> {
+  var steps = List<Step>()
+  width = arriving.open.width()
+  if width == 0 { return steps }
+  (before, last) = (start[..start.size - 1], start[start.size - 1])
+  for next, ahead in @prospects[last] {
+    // Most legs couldn't do it even if they took the whole beam, and needn't be aimed at.
+    if ahead.all(prospect => prospect.light(@scene, before, width) < needed) { continue }
+    leaving = optics.relay(@scene.mirrors[last], arriving, @legs[last][next]) else continue
+    var hope = Hope { light: 0, mirrors: 0 }
+    for prospect in ahead {
+      mirrors = before.size + prospect.mirrors
+      if mirrors > @longest { break }
+      light = prospect.light(@scene, before, leaving.open.overlap(prospect.open).width())
+      if light > hope.light { hope = Hope { light, mirrors } }
+    }
+
+    if hope.light > 0 and hope.light >= needed { steps.push(Step { next, leaving, hope }) }
+  }
+
+  steps.sorted_by(step => (-step.hope.light, step.hope.mirrors))
+}
