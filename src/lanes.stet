@@ -35,13 +35,12 @@ pub fn Lanes.shade(edit self, shadow_low: F64, shadow_high: F64) {
 }
 
 pub fn Lanes.overlap(self, other: Lanes) -> Lanes {
-  var strips = List<Lane>()
-  for mine in @strips {
-    for theirs in other.strips {
-      low = max(mine.low, theirs.low)
-      high = min(mine.high, theirs.high)
-      if low < high { strips.push(Lane { low, high }) }
-    }
+  var strips = List<Lane>(), my_next = 0, their_next = 0
+  while @strips.get(my_next) is some(mine) and other.strips.get(their_next) is some(theirs) {
+    low = max(mine.low, theirs.low)
+    high = min(mine.high, theirs.high)
+    if low < high { strips.push(Lane { low, high }) }
+    if mine.high < theirs.high { my_next += 1 } else { their_next += 1 }
   }
 
   Lanes { strips }
