@@ -1,4 +1,5 @@
 import random
+import tasks
 import ./samples { mirror, random_yard, yard }
 
 test "a level beam crosses the room to its far wall" {
@@ -63,4 +64,21 @@ test "light in the room stops at a pillar" (seed: u64, degrees: Degrees) {
       expect_lit(lit, place, is_in_beam and run < free_run(place, -beam.heading, scene.walls))
     }
   }
+}
+
+// A day has up to 1,440 of these, so it fails if one takes more than a moment.
+fn quick_sunshine(scene: Scene, degrees: Degrees) -> List<Point> {
+  limits = tasks.Limits { cpu: :total(20ms) }
+  tasks.isolated(limits, () => sunshine(scene, degrees * angles.degree, []))
+}
+
+fn building(corners: [(Int, Int)]) -> Text {
+  places = corners.map(((x, y)) => "[{F64(x) / 1000.0}, {F64(y) / 1000.0}]")
+  "\{\"name\": \"roof\", \"outline\": [{places.join(", ")}]}"
+}
+
+test "a roof that's drawn tile by tile doesn't hold up the sunshine" {
+  tiles = List.filled_by(5000, i => (i * 2, 11_000 + i % 2 * 30))
+  lit = quick_sunshine(yard([], [building(tiles + [(9998, 10_000), (0, 10_000)])]), 90)
+  expect tiles.all(((x, y)) => lit.has(Point { x, y }))
 }
