@@ -82,3 +82,30 @@ test "a roof that's drawn tile by tile doesn't hold up the sunshine" {
   lit = quick_sunshine(yard([], [building(tiles + [(9998, 10_000), (0, 10_000)])]), 90)
   expect tiles.all(((x, y)) => lit.has(Point { x, y }))
 }
+
+test "nor do thousands of corners, however they're shaped, shared out and ordered" (
+  seed: u64,
+  degrees: Degrees,
+) {
+  var rng = random.new(seed)
+  count = rng.choice([1, 10, 1000]) else panic("there are choices")
+  (corners, roughness) = (5000 / count, rng.between(1, 20))
+  var buildings = List.filled_by(count, _ => {
+    (x, y) = (F64(rng.between(-90_000, -20_000)), F64(rng.between(0, 20_000)))
+    way = if rng.chance(0.5) { 360 } else { -360 }
+    building(List.filled_by(corners, i => {
+      radius = F64(corners * 2 + 50 + rng.below(roughness))
+      corner =
+        Point.nearest(vec2(x, y) + angles.direction(way * angles.degree * i / corners) * radius)
+      (corner.x, corner.y)
+    }))
+  })
+
+  scene = yard([], buildings)
+  lit = quick_sunshine(scene, degrees)
+  for _ in 0..20 {
+    place = vec2(rng.float() * -100_000.0, rng.float() * 40_000.0 - 10_000.0)
+    run = free_run(place, angles.direction(degrees * angles.degree), scene.walls + [scene.window])
+    expect_lit(lit, place, not run.is_finite())
+  }
+}
