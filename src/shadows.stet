@@ -59,19 +59,21 @@ fn flood(from: Vector, to: Vector, heading: Vector, reach: F64, walls: [Segment]
   across = to - from
   backdrop = Screen { left: vec2(0.0, reach), right: vec2(1.0, reach) }
   var stretches: List<Stretch> = [Stretch { from: 0.0, to: 1.0, screen: backdrop }]
-  for wall in walls {
+  screens = walls.map(wall => {
     a = as_lit(wall.from.vector() - from, across, heading)
     b = as_lit(wall.to.vector() - from, across, heading)
-    screen = if a.x < b.x { Screen { left: a, right: b } } else { Screen { left: b, right: a } }
-    var next = List<Stretch>()
-    for stretch in stretches {
-      (low, high) = screen.hides(stretch) else (stretch.to, stretch.to)
-      append(edit next, Stretch { ..stretch, to: low })
-      append(edit next, Stretch { from: low, to: high, screen })
-      append(edit next, Stretch { ..stretch, from: high })
-    }
+    if a.x < b.x { Screen { left: a, right: b } } else { Screen { left: b, right: a } }
+  })
 
-    stretches = next
+  // Going from left to right leaves only the last few stretches to look at.
+  for screen in screens.sorted_by(each => each.left.x) {
+    settled = stretches.partition_point(stretch => stretch.to <= screen.left.x)
+    for stretch in stretches.split_off(settled) {
+      (low, high) = screen.hides(stretch) else (stretch.to, stretch.to)
+      append(edit stretches, Stretch { ..stretch, to: low })
+      append(edit stretches, Stretch { from: low, to: high, screen })
+      append(edit stretches, Stretch { ..stretch, from: high })
+    }
   }
 
   var corners: List<Point> = [Point.nearest(from)]
