@@ -1,7 +1,16 @@
 # Notes
 
 ## Open questions about the spec
-None.
+- **May a mirror aim off the middle?** Today it aims exactly at the middle of the next mirror, or of
+  the window, or it isn't used. So a fixed mirror that's 0.1° out leaves the room dark, though its
+  whole beam would enter. So does a narrow beam with a rail across the window's middle, though a
+  nudge would clear it. Allowing other aims would light more minutes, but needs a larger search.
+- **Should "no chain works" mean no chain of any length?** Today it means none within
+  `--max-mirrors`, and the timetable doesn't say when a longer one would work. In a shaft of 100
+  mirrors, the default of 8 gives 605 lit minutes, and no limit gives 609.
+- **Should a search that's taking too long settle for less?** Today it always finds the brightest
+  chain. With 30 perfect mirrors and `--max-mirrors 100`, it hadn't finished after 40 s. It could
+  stop at the best so far and say so, but rules 4 and 5 would then be approximate.
 
 ## Rules that must always hold
 1. Light never passes through a wall.
@@ -24,7 +33,7 @@ None.
 - The day has 1,440 minutes. Those outside the sun's table are dark.
 - A mirror's limits are angles only. It can reach any angle in its range within a minute.
 - The margin is a percentage of the light that the working chain brings in at the window in that
-  same minute.
+  same minute. It's rounded to a hundredth of a percent.
 - One chain has the job at a time, and only its light is counted. Direct sun competes as a chain
   with no mirrors, and is drawn in the room even when it doesn't have the job, or is too faint
   for the minute to count as lit.
@@ -39,6 +48,7 @@ None.
   in its table on.
 - Lengths are rounded to millimetres, and a beam keeps a millimetre or two from every edge. It also
   avoids glass that has a wall within a millimetre behind it, as in a sharp corner of the room.
+  That's about 6 mm of glass for a corner of 10°, and 5 cm for one of 1°.
 - A scene is refused if the buildings' sides run within 1.5 mm of the glass, without being in line
   with it, for more than a fiftieth of the window and more than 5 mm.
 - Places are within 10 km of the origin, and a mirror is at least 1 cm wide.

@@ -23,7 +23,7 @@ Light is a percentage of what the sun would bring if it shone squarely on the wh
 |-|-|-|
 | `--margin PERCENT` | 10 | A rival takes over when it's at least this much brighter than the working chain. |
 | `--min-light PERCENT` | 2 | A chain works if it brings at least this much light. |
-| `--max-mirrors N` | 8 | The longest chain. Raising it can be very slow with 20 or more near-perfect mirrors. |
+| `--max-mirrors N` | 8 | The longest chain. Longer ones aren't tried, even when "no chain works". Raising it can be very slow with 25 or more near-perfect mirrors. |
 | `--seconds N` | 40 | How long the animation takes. |
 
 It exits with 1 for a bad scene, 2 for a bad command line or a file that it can't read, and 3 if it
@@ -44,8 +44,8 @@ with y upward. Angles are in degrees: 0 is to the right, 90 is up and 180 is to 
 
 ## What's proved
 - **Aiming.** A mirror is only aimed within its limits, with the light arriving and leaving at its
-  front, at equal angles. It's only given up on when no turn would do. Working out the directions
-  that it's given is only tested.
+  front, at equal angles. It's only given up on when no turn would send the light exactly at the
+  middle of its target. Working out the directions that it's given is only tested.
 - **A mirror's reach.** The angle found for its shadow is the squarest to the beam that it can turn
   within its limits, with its front or its back. That the shadow made from that angle takes no more
   light than it should is only tested.
@@ -82,7 +82,8 @@ jagged rooms, mirrors that differ or that nearly touch, yards full of rails, and
 seven mirrors to get down. They range from a few metres across to a few kilometres.
 - **Beams** are compared with a plain ray tracer, and checked against the outlines as they were
   given. The tracer turns each mirror through its limits, to see that it takes the light that it
-  could touch, and at most 2 mm more (3 mm on those sites).
+  could touch, and at most 2 mm more (3 mm on those sites). More may be lost where a wall is within
+  a millimetre of the glass, and the test allows that.
 - **Whole days** are compared, minute by minute, with a model that tries every chain of any length.
   It shares the optics of one stretch and one mirror with the program, but not the search or the
   handover rule.
