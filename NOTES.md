@@ -1,30 +1,37 @@
 # Notes
 
 ## Open questions about the spec
-- **May a mirror aim off the middle?** Today it aims exactly at the middle of the next mirror, or of
-  the window, or it isn't used. So a fixed mirror that's 0.1° out leaves the room dark, though its
-  whole beam would enter. So does a narrow beam with a rail across the window's middle, though a
-  nudge would clear it. Allowing other aims would light more minutes, but needs a larger search.
-- **Should "no chain works" mean no chain of any length?** Today it means none within
-  `--max-mirrors`, and the timetable doesn't say when a longer one would work. In a shaft of 100
-  mirrors, the default of 8 gives 605 lit minutes, and no limit gives 609.
-- **Should a search that's taking too long settle for less?** Today it always finds the brightest
-  chain. With 30 perfect mirrors and `--max-mirrors 100`, it hadn't finished after 40 s. It could
-  stop at the best so far and say so, but rules 4 and 5 would then be approximate.
+None.
 
 ## Rules that must always hold
 1. Light never passes through a wall.
 2. Light never reflects from a mirror's back.
 3. No mirror is turned past its limits.
 4. A working chain is kept until it fails, or another beats it by the chosen margin.
-5. The room is never left dark while some chain would work.
+5. The room is never left dark while some chain of at most `--max-mirrors` would work.
 6. Lit and dark minutes add up to the whole day.
 7. No beam passes through a mirror, however that's turned within its limits.
 8. A mirror never takes light that it couldn't touch within its limits, beyond a millimetre or two.
+9. The design that's chosen is within the budget, has every required mount, and has no two mirrors
+   too close to swing.
+10. No other design beats it, so a larger budget never does worse.
+11. Running the scene with only a row's mirrors gives that row's figures, and for the last row the
+    same timetable and animation.
 
 ## Other rules
-- Every mount is built. The timetable names the mirrors that never work, so that the architect can
-  take them out and run again.
+- Without `--budget`, every mount is built. The timetable names the built mirrors that never work.
+- A `cost` or a `required` that's out of range makes a bad scene, even without `--budget`.
+- With `--budget`, two mounts that are too close to swing are refused only if both are required.
+  Every other check applies to every mount, built or not.
+- A design is judged by the day that it would have as a scene of its own, with the same options and
+  handovers. Unbuilt mounts neither work nor shade.
+- Sun minutes add up each lit minute's light before it's rounded for the timetable. The sum is
+  rounded to a tenth, halves up, before it's compared or printed.
+- Designs that tie on lit minutes and sun minutes go to the lower cost, then to fewer mirrors, and
+  then to the one whose mirrors come first in the scene.
+- A bad scene is reported first, then required mounts that cost more than the budget, and then more
+  than 50,000 designs. None of these prints a timetable or writes an SVG.
+- No search, for a chain or for a design, settles for less than the best, however long it takes.
 - A mirror that's at neither end of a stretch of beam stops the light that it would touch at some
   turn within its limits, with its front or its back, whether it's idle or at work elsewhere in the
   chain. That goes for direct sun too. One with no swivel shades just where it stands.
@@ -39,7 +46,8 @@
   for the minute to count as lit.
 - Among equally bright chains, a new job goes to the one with the fewest mirrors, and then to the one
   whose mirrors come first in the scene. A tie never takes the job from a working chain.
-- A chain uses each mirror once. Each mirror aims at the middle of the next, or of the window.
+- A chain uses each mirror once. Each mirror aims exactly at the middle of the next, or of the
+  window, or it isn't used.
 - A beam has a width, so a shadow can dim it without ending it. Only the part that reaches the window
   is drawn.
 - Sunlight is parallel, and as strong at dawn as at noon. The window's glass and the mirrors'
