@@ -1,6 +1,6 @@
 // Small scenes for the tests, whose answers can be worked out by hand.
 import random
-import ./scene { Scene }
+import ./scene { Proposal, Scene }
 
 // A block 10 m high stands right of x = 0. Its room has a window 1 m high, centred on (0, 2).
 // The sun moves a degree every four minutes, and is overhead at noon.
@@ -33,6 +33,15 @@ pub fn mirror(
   """
     \{"name": "{name}", "at": [{x}, {y}], "width": {width}, "faces": {faces}, "swivel": {swivel}}
     """
+}
+
+// Adds a cost to a mirror's JSON, and says whether it's required.
+pub fn priced(entry: Str, cost: Int, required: Bool = false) -> Text {
+  entry.replace(`"at"`, "\"cost\": {cost}, \"required\": {required}, \"at\"")
+}
+
+pub fn proposed_yard(mirrors: [Text]) -> Proposal {
+  scene.read_proposal(yard_json(mirrors)) catch e { panic("a bad sample: {e.message}") }
 }
 
 pub fn box(left: F64, bottom: F64, right: F64, top: F64) -> Text {

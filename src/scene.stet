@@ -14,6 +14,7 @@ type Width = F64 where 0.01 <= it <= 10_000.0, "must be 0.01 to 10,000 metres"
 type Facing = F64 where -360.0 <= it <= 360.0, "must be -360 to 360 degrees"
 type Swing = F64 where 0.0 <= it <= 180.0, "must be 0 to 180 degrees"
 type Share = F64 where 0.0 < it <= 1.0, "must be above 0, and at most 1"
+pub type Cost = Int where 1 <= it <= 1_000_000, "must be 1 to 1,000,000"
 
 type Name = Text
   where not it.is_blank(), "can't be blank",
@@ -28,6 +29,8 @@ data MirrorEntry is Json {
   faces: Facing,
   swivel: Swing,
   reflectivity: Share = 0.9,
+  cost: Cost = 1,
+  required: Bool = false,
 }
 
 data SceneFile is Json {
@@ -58,8 +61,15 @@ pub fn Mirror.face(self, turn: Turn) -> Face {
   Face { pivot: @pivot, width: @sweep.width, normal: Normal.of_angle(@swivel.rest + turn) }
 }
 
-// The optics rely on what `read` checks: every mirror is outdoors, and can turn full circle without
-// passing through a wall, the window or another mirror's circle.
+// Without the allowance, float error could refuse a mirror that just fits.
+fn Mirror.reach(self) -> F64 { @radius - 0.001 }
+
+pub fn are_too_close(earlier: Mirror, later: Mirror) -> Bool {
+  (earlier.pivot.vector() - later.pivot.vector()).length() < later.reach() + earlier.radius
+}
+
+// The optics rely on what this module checks: every mirror is outdoors, and can turn full circle
+// without passing through a wall, the window or another mirror's circle.
 pub type Scene {
   pub readonly title: Text,
   pub readonly buildings: List<Building>,
@@ -73,9 +83,35 @@ pub type Scene {
   claim outlines.is_walled(@room, @window, @walls)
   claim every building in @buildings { outlines.is_walled(building.outline, @window, @walls) }
 
+// A place where a mirror could go.
+pub data Mount { mirror: Mirror, cost: Cost, is_required: Bool }
+
+// A scene whose mirrors are still to be chosen. Its mounts may be too close to build together.
+pub type Proposal {
+  pub readonly bare: Scene,  // This has no mirrors.
+  pub readonly mounts: List<Mount>,
+}
+
+// Returns the scene that has a mirror on just these mounts.
+pub fn Proposal.build(self, chosen: [Size]) -> Scene {
+  require every later in 0..chosen.size {
+    every earlier in 0..later {
+      not are_too_close(@mounts[chosen[earlier]].mirror, @mounts[chosen[later]].mirror)
+    }
+  }
+
+  Scene { ..@bare, mirrors: chosen.map(index => @mounts[index].mirror) }
+}
+
 pub data Invalid { message: Text }
 
+// Reads a scene in which every mount is built.
 pub fn read(source: [u8]) -> Scene {
+  proposal = read_proposal(source, requires_all: true)
+  proposal.build(List.filled_by(proposal.mounts.size, index => index))
+}
+
+pub fn read_proposal(source: [u8], requires_all: Bool = false) -> Proposal {
   file = json.decode_strict<SceneFile>(source) catch e { fail Invalid { message: "{e}" } }
   room = outline_of("the room", file.room)
   if not outlines.is_simple(room) {
@@ -93,11 +129,20 @@ pub fn read(source: [u8]) -> Scene {
     buildings.push(Building { name: entry.name, outline })
   }
 
-  mirrors = file.mirrors.map(entry => mirror_of(entry))
-  scene = Scene { title: file.title, buildings, room, window, walls, mirrors, sun: file.sun }
-  scene.check_window()
-  for index in 0..scene.mirrors.size { scene.check_mirror(index) }
-  scene
+  mounts = file.mirrors.map(entry => Mount {
+    mirror: mirror_of(entry),
+    cost: entry.cost,
+    is_required: entry.required or requires_all,
+  })
+
+  bare = Scene { title: file.title, buildings, room, window, walls, mirrors: [], sun: file.sun }
+  bare.check_window()
+  for index, mount in mounts {
+    bare.check_mirror(mount.mirror)
+    check_against(mounts[..index], mount)
+  }
+
+  Proposal { bare, mounts }
 }
 
 fn point_of(place: Place) -> Point { Point.nearest(vec2(place[0], place[1]) * 1000.0) }
@@ -168,8 +213,7 @@ fn Scene.check_window(self) {
   }
 }
 
-fn Scene.check_mirror(self, index: Size) {
-  mirror = @mirrors[index]
+fn Scene.check_mirror(self, mirror: Mirror) {
   pivot = mirror.pivot.vector()
   if outlines.contains(@room, pivot) {
     fail Invalid { message: "mirror {mirror.name} is inside the room" }
@@ -179,19 +223,18 @@ fn Scene.check_mirror(self, index: Size) {
     fail Invalid { message: "mirror {mirror.name} is inside {solid.name}" }
   }
 
-  // Without the allowance, float error could refuse a mirror that just fits.
-  reach = mirror.radius - 0.001
+  reach = mirror.reach()
   if @window.distance(pivot) < reach or @walls.any(wall => wall.distance(pivot) < reach) {
     fail Invalid { message: "mirror {mirror.name} must be half its width from every wall" }
   }
+}
 
-  for other in @mirrors[..index] {
-    if other.name == mirror.name {
-      fail Invalid { message: "two mirrors are named {other.name}" }
-    }
-
-    if (other.pivot.vector() - pivot).length() < reach + other.radius {
-      fail Invalid { message: "mirrors {other.name} and {mirror.name} are too close to swing" }
+fn check_against(earlier: [Mount], mount: Mount) {
+  name = mount.mirror.name
+  for other in earlier {
+    if other.mirror.name == name { fail Invalid { message: "two mirrors are named {name}" } }
+    if other.is_required and mount.is_required and are_too_close(other.mirror, mount.mirror) {
+      fail Invalid { message: "mirrors {other.mirror.name} and {name} are too close to swing" }
     }
   }
 }

@@ -1,6 +1,6 @@
 import random
 import ./optics
-import ./samples { box, mirror, yard, yard_json }
+import ./samples { box, mirror, priced, proposed_yard, yard, yard_json }
 import ./sites { Layout, Site }
 import ./sun { Time }
 
@@ -73,6 +73,49 @@ test "a bad field is named" {
   expect refusal(source.replace("-3", each("1e9", `"NaN"`))).contains("mirrors[0].at[0]")
   expect refusal(source.replace("18:00", "25:00")).contains("must be a time from 00:00 to 24:00")
   expect refusal(source.replace(`"a"`, `"a\n"`)).contains("can't have control characters")
+}
+
+fn proposal_refusal(mirrors: [Text]) -> Text {
+  _ = read_proposal(yard_json(mirrors)) catch e { return e.message }
+  "accepted"
+}
+
+test "a mount costs 1 and isn't required, unless it says otherwise" {
+  proposal =
+    proposed_yard([mirror("a", -3.0, 2.0), priced(mirror("b", -3.0, 6.0), 1_000_000, true)])
+  expect proposal.mounts.map(mount => (mount.cost, mount.is_required))
+    == [(1, false), (1_000_000, true)]
+  expect proposal.build([1]).mirrors.map(built => built.name[..]) == ["b"]
+}
+
+test "a bad cost or required makes a bad scene, whether or not mounts are to be chosen" {
+  (field, values) =
+    each(("cost", `0 -1 1000001 1.5 1e30 "2" true null`), ("required", `0 1 "true" "yes" null []`))
+
+  for value in values.words() {
+    entry = mirror("a", -3.0, 2.0).replace(`"at"`, "\"{field}\": {value}, \"at\"")
+    expect proposal_refusal([entry]).contains("mirrors[0].{field}")
+    expect refusal(yard_json([entry])) == proposal_refusal([entry])
+  }
+}
+
+test "mounts may be too close to swing, unless both have to be built" {
+  (first, second) = (each(false, true), each(false, true))
+  pair = [priced(mirror("a", -3.0, 2.0), 1, first), priced(mirror("b", -3.0, 2.0), 1, second)]
+  too_close = "mirrors a and b are too close to swing"
+  expect proposal_refusal(pair) == if first and second { too_close } else { "accepted" }
+  expect refusal(yard_json(pair)) == too_close
+}
+
+test "the other checks apply to a mount that may never be built" {
+  (name, x, message) = each(
+    ("b", 3.0, "mirror b is inside block"),
+    ("b", -0.2, "mirror b must be half its width from every wall"),
+    ("a", -3.0, "two mirrors are named a"),
+  )
+
+  expect proposal_refusal([mirror("a", -3.0, 6.0), priced(mirror(name, x, 6.0), 1_000_000)])
+    == message
 }
 
 // A wall too few would let light through, and one too many would take light for nothing.
