@@ -92,6 +92,8 @@ pub type Proposal {
   pub readonly mounts: List<Mount>,
 }
 
+pub fn Proposal.positions(self) -> List<Size> { List.filled_by(@mounts.size, index => index) }
+
 // Returns the scene that has a mirror on just these mounts.
 pub fn Proposal.build(self, chosen: [Size]) -> Scene {
   require every later in 0..chosen.size {
@@ -108,7 +110,7 @@ pub data Invalid { message: Text }
 // Reads a scene in which every mount is built.
 pub fn read(source: [u8]) -> Scene {
   proposal = read_proposal(source, requires_all: true)
-  proposal.build(List.filled_by(proposal.mounts.size, index => index))
+  proposal.build(proposal.positions())
 }
 
 pub fn read_proposal(source: [u8], requires_all: Bool = false) -> Proposal {

@@ -20,7 +20,7 @@ pub data Site {
 fn place_json(point: Point) -> Text { "[{F64(point.x) / 1000.0}, {F64(point.y) / 1000.0}]" }
 fn outline_json(corners: [Point]) -> Text { "[{corners.map(each => place_json(each)).join(", ")}]" }
 
-fn Mount.json(self, name: Str) -> Text {
+pub fn Mount.json(self, name: Str) -> Text {
   """
     \{"name": "{name}", "at": {place_json(@at)}, "width": {F64(@width) / 1000.0},
       "faces": {@faces}, "swivel": {@swivel}, "reflectivity": {@reflectivity}}
@@ -28,8 +28,11 @@ fn Mount.json(self, name: Str) -> Text {
 }
 
 pub fn Site.json(self) -> Text {
+  @json_with(List.filled_by(@mounts.size, index => @mounts[index].json("m{index}")))
+}
+
+pub fn Site.json_with(self, mirrors: [Text]) -> Text {
   buildings = @buildings.map(corners => "\{\"name\": \"b\", \"outline\": {outline_json(corners)}}")
-  mirrors = List.filled_by(@mounts.size, index => @mounts[index].json("m{index}"))
   sightings = @sun.map(((time, angle)) => "\{\"time\": \"{time}\", \"angle\": {angle}}")
   """
     \{
