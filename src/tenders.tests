@@ -1,6 +1,8 @@
 // Generated sites whose mounts are still to be chosen, and a model of their designs. It writes each
 // set of mounts out as a scene of its own, as an architect would by hand.
 import random
+import ./day
+import ./handover { Policy }
 import ./plane { Point }
 import ./samples
 import ./scene { Proposal }
@@ -64,4 +66,41 @@ pub fn Tender.designs(self, budget: Int) -> List<List<Size>> {
     .filled_by(1 << @costs.size, bits => positions.filter(index => ((bits >> index) & 1) == 1))
     .filter(built => @required.all(index => built.has(index)))
     .filter(built => @cost_of(built) <= budget and @can_build(built))
+}
+
+pub data Outcome { built: List<Size>, cost: Int, lit: Int, sun_tenths: Int }
+
+pub fn Tender.outcome(self, built: [Size], policy: Policy, max_mirrors: Int) -> Outcome {
+  alone = scene.read(@json_of(built)) catch e { panic("a bad design: {e.message}") }
+  var lit = 0, millionths = 0
+  for slot in day.plan(alone, policy, max_mirrors) {
+    duty = slot.duty else continue
+    lit += 1
+    millionths += duty.light
+  }
+
+  sun_tenths = millionths / 100_000 + if millionths % 100_000 >= 50_000 { 1 } else { 0 }
+  Outcome { built, cost: @cost_of(built), lit, sun_tenths }
+}
+
+fn Outcome.beats(self, other: Outcome, is_for_light: Bool) -> Bool {
+  if is_for_light and @sun_tenths != other.sun_tenths { return @sun_tenths > other.sun_tenths }
+  if @lit != other.lit { return @lit > other.lit }
+  if @sun_tenths != other.sun_tenths { return @sun_tenths > other.sun_tenths }
+  if @cost != other.cost { return @cost < other.cost }
+  if @built.size != other.built.size { return @built.size < other.built.size }
+  @built < other.built
+}
+
+// Chooses afresh for each budget from 0 up, and lists each winner once.
+pub fn chosen_up_to(most: Int, outcomes: [Outcome], is_for_light: Bool) -> List<Outcome> {
+  var winners = List<Outcome>()
+  for budget in 0..=most {
+    affordable = outcomes.filter(each => each.cost <= budget)
+    for each in affordable {
+      if not affordable.any(rival => rival.beats(each, is_for_light)) { winners.push_unique(each) }
+    }
+  }
+
+  winners
 }
