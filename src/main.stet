@@ -2,10 +2,13 @@
 import cli
 import io
 import system
+import ./choice { Goal }
 import ./day
+import ./designs { Budget, Refusal }
 import ./handover { Policy }
 import ./picture
-import ./scene
+import ./prices
+import ./scene { Scene }
 import ./timetable
 
 // Relays sunlight to a window by swiveling mirrors. Saves an animation of the day, and prints its
@@ -18,20 +21,46 @@ data Options {
   min_light: LightPercent = 2.0,
   max_mirrors: Size = 8,    // the most mirrors in one chain
   seconds: Seconds = 40.0,  // how long the animation takes
-}
+  budget: Budget?,          // build only the best mounts that cost at most this much in all
+  goal: Goal?,              // what --budget buys the most of, which is minutes if left out
+} where budget is not none or goal is none, "--for needs --budget"
 
 type MarginPercent = F64 where 0.0 <= it <= 10_000_000.0, "must be 0 to 10,000,000"
 type LightPercent = F64 where 0.0001 <= it <= 100.0, "must be 0.0001 to 100"
 type Seconds = F64 where 0.1 <= it <= 86_400.0, "must be 0.1 to 86,400"
 
 Options is cli.Cli {
-  scene as "SCENE", svg as "SVG", margin as "--margin PERCENT", min_light as "--min-light PERCENT"
+  scene as "SCENE",
+  svg as "SVG",
+  margin as "--margin PERCENT",
+  min_light as "--min-light PERCENT",
+  budget as "--budget N",
+  goal as "--for GOAL"
 }
 
 fn Options.policy(self) -> Policy {
   Policy {
     minimum: (@min_light * 10_000.0).round().to_int() else panic("its range is checked"),
     margin: (@margin * 100.0).round().to_int() else panic("its range is checked"),
+  }
+}
+
+// Returns the scene to build, and what to print after its timetable.
+fn Options.choose(self, source: [u8]) -> (Scene, Text) {
+  budget = @budget else return (scene.read(source), "")
+  proposal = scene.read_proposal(source)
+  rated = choice.rate(proposal, designs.all_within(proposal, budget), @policy(), @max_mirrors)
+  rows = choice.best_buys(rated, @goal else :minutes)
+  (rows[rows.size - 1].design.scene(proposal), "\n{prices.report(proposal, rows)}")
+}
+
+fn explain(refusal: Refusal) -> Text {
+  match refusal {
+    :over_budget(cost) => "the required mounts cost {cost}, which is more than the budget"
+    :too_many => {
+      limit = designs.most_designs.with_commas()
+      "there are more than {limit} designs: try a smaller budget or fewer mounts"
+    }
   }
 }
 
@@ -50,11 +79,17 @@ fn main() -> u8 {
   }
 
   source = io.read(options.scene.path()) catch e { return complain(2, "{e}") }
-  section = scene.read(source) catch e { return complain(1, "{options.scene.text()}: {e.message}") }
+  (section, price_table) = options.choose(source) catch e {
+    return match e {
+      scene.Invalid(invalid) => complain(1, "{options.scene.text()}: {invalid.message}")
+      Refusal(refusal) => complain(1, explain(refusal))
+    }
+  }
+
   planned = day.plan(section, options.policy(), options.max_mirrors)
   svg = picture.draw(section, planned, options.seconds)
   io.save_or_print(options.svg.path(), add => add(svg)) catch e { return complain(3, "{e}") }
-  io.with_stdout(print => print(timetable.report(section, planned))) catch e {
+  io.with_stdout(print => print(timetable.report(section, planned) + price_table)) catch e {
     return complain(3, "the timetable is incomplete: {e}")
   }
 
