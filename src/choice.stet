@@ -1,4 +1,5 @@
 // Judges each design by its day, and picks the ones that some budget would choose.
+import parallel
 import ./chains { Light }
 import ./day
 import ./designs { Design }
@@ -23,9 +24,9 @@ fn Score.new(lights: [Light]) -> Score {
 // None can be skipped. One more mirror can shade the rest, or hold on to the job when a brighter
 // chain would have had it, so a design's score says nothing of another's.
 pub fn rate(proposal: Proposal, all: [Design], policy: Policy, max_mirrors: Int) -> List<Rated> {
-  all.map(design => {
-    planned = day.plan(design.scene(proposal), policy, max_mirrors)
-    Rated { design, score: Score(planned.filter_map(slot => slot.duty?.light)) }
+  parallel.map(all, design => {
+    lights = day.light_by_minute(design.scene(proposal), policy, max_mirrors)
+    Rated { design, score: Score(lights.filter_map(light => light)) }
   })
 }
 

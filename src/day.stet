@@ -18,10 +18,30 @@ pub data Slot { sun: Bearing?, duty: Duty? }
 
 pub type Day = List<Slot> where it.size == minutes_per_day
 
+// A duty whose beam is still to be traced.
+data Job { route: Size, cause: Cause, light: Light }
+
 pub fn plan(scene: Scene, policy: Policy, max_mirrors: Int) -> Day {
+  (suns, network) = prepare(scene, policy, max_mirrors)
+  play(scene, network, policy, suns)
+}
+
+// Returns the light of each minute of the plan, or none if it's dark. That takes no beams to be
+// traced, so it's quicker than planning.
+pub fn light_by_minute(scene: Scene, policy: Policy, max_mirrors: Int) -> List<Light?> {
+  (suns, network) = prepare(scene, policy, max_mirrors)
+  assign(scene, network, policy, suns).map(job => job?.light)
+}
+
+fn prepare(scene: Scene, policy: Policy, max_mirrors: Int) -> (List<Bearing?>, Network) {
   suns = List.filled_by(minutes_per_day, minute => sun.bearing_at(scene.sun, minute))
   network = search.network(scene, suns.filter_map(bearing => bearing), max_mirrors, policy.minimum)
-  play(scene, network, policy, suns)
+  (suns, network)
+}
+
+spec fn job_in(slot: Slot) -> Job? {
+  duty = slot.duty else return none
+  Job { route: duty.route, cause: duty.cause, light: duty.light }
 }
 
 spec fn route_before(slots: [Slot], minute: Int) -> Size? {
@@ -29,7 +49,7 @@ spec fn route_before(slots: [Slot], minute: Int) -> Size? {
 }
 
 // The handover rules, for a minute of daylight. `lights` has what each route would bring in it.
-spec fn is_fair(policy: Policy, lights: [Light], before: Size?, now: Duty?) -> Bool {
+spec fn is_fair(policy: Policy, lights: [Light], before: Size?, now: Job?) -> Bool {
   duty = now else return every light in lights { light < policy.minimum }
   duty.route < lights.size
     and duty.light == lights[duty.route]
@@ -53,7 +73,7 @@ fn play(scene: Scene, network: Network, policy: Policy, suns: [Bearing?]) -> Lis
   claim every minute, slot in result {
     match slot.sun {
       some(bearing) =>
-        is_fair(policy, network.lights(scene, bearing), route_before(result, minute), slot.duty)
+        is_fair(policy, network.lights(scene, bearing), route_before(result, minute), job_in(slot))
       none => slot.duty is none
     }
   }
@@ -67,42 +87,42 @@ fn play(scene: Scene, network: Network, policy: Policy, suns: [Bearing?]) -> Lis
     }
   }
 
-  var slots = List<Slot>(), current: Size? = none
-  for at, sighted in suns {
-    invariant slots.size == at and current == route_before(slots, at)
+  jobs = assign(scene, network, policy, suns)
+  List.filled_by(suns.size, minute => Slot {
+    sun: suns[minute],
+    duty: duty_of(scene, network, suns[minute], jobs[minute]),
+  })
+}
 
-    duty = if sighted is some(bearing) {
-      duty_at(scene, network, policy, bearing, current)
+fn duty_of(scene: Scene, network: Network, sighted: Bearing?, assigned: Job?) -> Duty? {
+  job = try assigned
+  chain = network.chain(job.route)
+  bearing = sighted else panic("the night is dark")
+  beam = beams.trace(scene, chain, bearing) else panic("a chain that brings light can be aimed")
+  Duty { route: job.route, chain, cause: job.cause, light: job.light, beam }
+}
+
+fn assign(scene: Scene, network: Network, policy: Policy, suns: [Bearing?]) -> List<Job?> {
+  var jobs = List<Job?>(), current: Size? = none
+  for sighted in suns {
+    job = if sighted is some(bearing) {
+      job_at(policy, network.lights(scene, bearing), current)
     } else {
       none
     }
 
-    current = duty?.route
-    slots.push(Slot { sun: sighted, duty })
+    current = job?.route
+    jobs.push(job)
   }
 
-  slots
+  jobs
 }
 
-fn duty_at(
-  scene: Scene,
-  network: Network,
-  policy: Policy,
-  bearing: Bearing,
-  before: Size?,
-) -> Duty? {
-  claim is_fair(policy, network.lights(scene, bearing), before, result)
+fn job_at(policy: Policy, lights: [Light], before: Size?) -> Job? {
+  claim is_fair(policy, lights, before, result)
 
-  lights = network.lights(scene, bearing)
   route = try policy.choose(lights, before)
-  Duty {
-    route,
-    chain: network.chain(route),
-    cause: cause_of(policy, lights, before, route),
-    light: lights[route],
-    beam: beams.trace(scene, network.chain(route), bearing)
-      else panic("a chain that brings light can be aimed"),
-  }
+  Job { route, cause: cause_of(policy, lights, before, route), light: lights[route] }
 }
 
 fn cause_of(policy: Policy, lights: [Light], previous: Size?, chosen: Size) -> Cause {

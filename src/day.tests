@@ -176,3 +176,16 @@ test "a tie is settled even if the winner's ending is outdone by one that it can
 
   expect_model_day(scene.read(source), minimum: 1, margin_percent: none, most: 8)
 }
+
+test "the light of each minute is the same whether or not its beam is traced" (
+  layout: Layout,
+  seed: u64,
+  least: Percent,
+  margin: Percent,
+  most: Most,
+) {
+  scene = sites.generate(layout, seed).scene()
+  policy = Policy { minimum: least * 1000, margin: (margin - 1) * 100 }
+  expect light_by_minute(scene, policy, most)
+    == plan(scene, policy, most).map(slot => slot.duty?.light)
+}
