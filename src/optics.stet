@@ -64,7 +64,18 @@ pub fn leg(scene: Scene, source: Source, target: Target) -> Leg {
   forward = angles.bearing_of(heading)
   backward = angles.bearing(forward + angles.half_circle)
   var run = Leg { end, heading, forward, backward, open: Lanes.within(aperture - clearance) }
-  for wall in scene.walls { run.block(wall.from.vector(), wall.to.vector(), bounds) }
+  for wall in scene.walls {
+    if run.open.strips.is_empty() { return run }
+
+    // Most walls are well off to one side, and needn't be clipped.
+    (from, to) = (wall.from.vector(), wall.to.vector())
+    (first, second) = (heading.cross(from - end), heading.cross(to - end))
+    if min(first, second) > aperture + clearance or max(first, second) < -aperture - clearance {
+      continue
+    }
+
+    run.block(from, to, bounds)
+  }
 
   // Any other mirror casts its widest shadow when it's as square to the beam as its limits allow.
   // No leg ends inside its circle, so that shadow can be cast from a line through its pivot.
