@@ -22,6 +22,12 @@ pub type Day = List<Slot> where it.size == minutes_per_day
 data Job { route: Size, cause: Cause, light: Light }
 
 pub fn plan(scene: Scene, policy: Policy, max_mirrors: Int) -> Day {
+  // Designs are scored by the quicker function, so the two have to agree.
+  claim every minute, slot in result {
+    light_by_minute(scene, policy, max_mirrors).size == result.size
+      and light_by_minute(scene, policy, max_mirrors)[minute] == slot.duty?.light
+  }
+
   (suns, network) = prepare(scene, policy, max_mirrors)
   play(scene, network, policy, suns)
 }
@@ -39,9 +45,13 @@ fn prepare(scene: Scene, policy: Policy, max_mirrors: Int) -> (List<Bearing?>, N
   (suns, network)
 }
 
-spec fn job_in(slot: Slot) -> Job? {
-  duty = slot.duty else return none
+spec fn job_of(traced: Duty?) -> Job? {
+  duty = traced else return none
   Job { route: duty.route, cause: duty.cause, light: duty.light }
+}
+
+spec fn held_before(jobs: [Job?], minute: Int) -> Size? {
+  if 0 < minute <= jobs.size { jobs[minute - 1]?.route } else { none }
 }
 
 spec fn route_before(slots: [Slot], minute: Int) -> Size? {
@@ -68,12 +78,19 @@ spec fn is_fair(policy: Policy, lights: [Light], before: Size?, now: Job?) -> Bo
 
 fn play(scene: Scene, network: Network, policy: Policy, suns: [Bearing?]) -> List<Slot> {
   claim result.size == suns.size and every minute, slot in result { slot.sun == suns[minute] }
+  claim every minute, slot in result {
+    job_of(slot.duty) == assign(scene, network, policy, suns)[minute]
+  }
 
   // Each minute follows from the one before it, and the night is dark.
   claim every minute, slot in result {
     match slot.sun {
-      some(bearing) =>
-        is_fair(policy, network.lights(scene, bearing), route_before(result, minute), job_in(slot))
+      some(bearing) => is_fair(
+        policy,
+        network.lights(scene, bearing),
+        route_before(result, minute),
+        job_of(slot.duty),
+      )
       none => slot.duty is none
     }
   }
@@ -95,6 +112,8 @@ fn play(scene: Scene, network: Network, policy: Policy, suns: [Bearing?]) -> Lis
 }
 
 fn duty_of(scene: Scene, network: Network, sighted: Bearing?, assigned: Job?) -> Duty? {
+  claim job_of(result) == assigned
+
   job = try assigned
   chain = network.chain(job.route)
   bearing = sighted else panic("the night is dark")
@@ -103,8 +122,18 @@ fn duty_of(scene: Scene, network: Network, sighted: Bearing?, assigned: Job?) ->
 }
 
 fn assign(scene: Scene, network: Network, policy: Policy, suns: [Bearing?]) -> List<Job?> {
+  claim result.size == suns.size and every minute, job in result {
+    match suns[minute] {
+      some(bearing) =>
+        is_fair(policy, network.lights(scene, bearing), held_before(result, minute), job)
+      none => job is none
+    }
+  }
+
   var jobs = List<Job?>(), current: Size? = none
-  for sighted in suns {
+  for at, sighted in suns {
+    invariant jobs.size == at and current == held_before(jobs, at)
+
     job = if sighted is some(bearing) {
       job_at(policy, network.lights(scene, bearing), current)
     } else {

@@ -49,8 +49,7 @@ fn Options.policy(self) -> Policy {
 fn Options.choose(self, source: [u8]) -> (Scene, Text) {
   budget = @budget else return (scene.read(source), "")
   proposal = scene.read_proposal(source)
-  rated = choice.rate(proposal, designs.all_within(proposal, budget), @policy(), @max_mirrors)
-  rows = choice.best_buys(rated, @goal else :minutes)
+  rows = choice.choose(proposal, budget, @goal else :minutes, @policy(), @max_mirrors)
   (rows[rows.size - 1].design.scene(proposal), "\n{prices.report(proposal, rows)}")
 }
 

@@ -91,8 +91,20 @@ pub type Proposal {
   pub readonly bare: Scene,  // This has no mirrors.
   pub readonly mounts: List<Mount>,
 }
+  // The required mounts can all be built.
+  claim every later in 0..@mounts.size {
+    every earlier in 0..later { not must_clash(@mounts[earlier], @mounts[later]) }
+  }
 
-pub fn Proposal.positions(self) -> List<Size> { List.filled_by(@mounts.size, index => index) }
+spec fn must_clash(earlier: Mount, later: Mount) -> Bool {
+  earlier.is_required and later.is_required and are_too_close(earlier.mirror, later.mirror)
+}
+
+pub fn Proposal.positions(self) -> List<Size> {
+  claim result.size == @mounts.size and every at, index in result { index == at }
+
+  List.filled_by(@mounts.size, index => index)
+}
 
 // Returns the scene that has a mirror on just these mounts.
 pub fn Proposal.build(self, chosen: [Size]) -> Scene {
@@ -232,6 +244,10 @@ fn Scene.check_mirror(self, mirror: Mirror) {
 }
 
 fn check_against(earlier: [Mount], mount: Mount) {
+  claim if succeeds {
+    every other in earlier { not must_clash(other, mount) }
+  }
+
   name = mount.mirror.name
   for other in earlier {
     if other.mirror.name == name { fail Invalid { message: "two mirrors are named {name}" } }
