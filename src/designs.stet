@@ -185,15 +185,6 @@ proof fn still_a_design(
     every other in smaller.extras { not clash(mounts, other, index) }
 
   claim is_design(mounts, budget, larger) and ends_before(larger, index + 1)
-
-  prove every other in 0..mounts.size {
-    is_built(mounts, larger.extras, other)
-      == (other == index or is_built(mounts, smaller.extras, other))
-  }
-
-  prove every other in 0..mounts.size {
-    if is_built(mounts, smaller.extras, other) { not clash(mounts, other, index) }
-  }
 }
 
 spec fn without_last(mounts: [Mount], design: Design) -> Design {
@@ -216,13 +207,4 @@ proof fn was_enlarged(mounts: [Mount], budget: Int, larger: Design, index: Size)
   }
 
   claim every other in smaller.extras { not clash(mounts, other, index) }
-
-  prove larger.extras.last() == index
-  prove larger.extras == smaller.extras + [index]
-  prove cost_of(mounts, smaller.extras) >= 0
-  prove every other in 0..mounts.size {
-    if is_built(mounts, smaller.extras, other) { is_built(mounts, larger.extras, other) }
-  }
-
-  prove is_built(mounts, larger.extras, index)
 }
