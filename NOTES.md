@@ -20,7 +20,8 @@ None.
 
 ## Other rules
 - Without `--budget`, every mount is built. The timetable names the built mirrors that never work.
-- A `cost` or a `required` that's out of range makes a bad scene, even without `--budget`.
+- A `cost` or a `required` that's out of range makes a bad scene, even without `--budget`. So does
+  a cost that's written with a point or an exponent, such as `2.0`.
 - With `--budget`, two mounts that are too close to swing are refused only if both are required.
   Every other check applies to every mount, built or not.
 - A design is judged by the day that it would have as a scene of its own, with the same options and

@@ -25,9 +25,39 @@ Light is a percentage of what the sun would bring if it shone squarely on the wh
 | `--min-light PERCENT` | 2 | A chain works if it brings at least this much light. |
 | `--max-mirrors N` | 8 | The longest chain. Longer ones aren't tried, even when "no chain works". Raising it can be very slow with 25 or more near-perfect mirrors. |
 | `--seconds N` | 40 | How long the animation takes. |
+| `--budget N` | none | Build only the best mounts that cost at most N in all, from 0 to 1,000,000,000. Without it, every mount is built. |
+| `--for GOAL` | `minutes` | What the budget buys the most of: lit `minutes`, or `light`. It needs `--budget`. |
 
-It exits with 1 for a bad scene, 2 for a bad command line or a file that it can't read, and 3 if it
-can't write.
+It exits with 1 for a bad scene or a budget that it refuses, 2 for a bad command line or a file that
+it can't read, and 3 if it can't write.
+
+## Choosing mounts
+List every place where a mirror could go, even several alternatives for one spot. Give each a `cost`,
+mark those that have to be built `"required": true`, and set a budget:
+
+    tmp/main examples/courtyard.json day.svg --budget 3
+
+The timetable and the animation are those of the chosen mirrors alone. A table follows, with each
+design that some budget up to yours would choose. Its last row is the one that's built:
+
+    Cost  Lit  Sun minutes  Build
+       0   42         11.0  nothing
+       1  390        115.8  mast
+       2  535        136.0  eave, parapet
+       3  653        261.2  parapet, mast, yard
+
+    Not built: eave, relay
+
+A *design* is a set of mounts that's within the budget, has every required one, and has no two too
+close to swing. Its *sun minutes* are the Light of its lit minutes added up: 60 minutes at 50% make
+30.0. `--for minutes` chooses the most lit minutes and then the most sun minutes, and `--for light`
+swaps those. Other ties go to the lower cost, then to fewer mirrors, and then to those that come
+first in the scene.
+
+Every design is tried, so **the limit is 50,000 designs**. More are refused at once, and so are
+required mounts that cost more than the budget. In the example courtyard, on four cores, twenty
+mounts with a budget for four (6,196 designs) take about 6 seconds, and 50,000 designs about two
+minutes.
 
 ## The scene
 A JSON file, like [examples/courtyard.json](examples/courtyard.json). Places are `[x, y]` in metres,
@@ -39,7 +69,7 @@ with y upward. Angles are in degrees: 0 is to the right, 90 is up and 180 is to 
 | `buildings` | Each has a `name` and an `outline` of corners. They may overlap. Draw the ground as one. |
 | `room` | An outline, which is hollowed out of the buildings. |
 | `window` | Its two ends, on a side of the room that meets the open air. If it slopes, make them corners of the room and of one building. |
-| `mirrors` | Each has a `name`, a pivot `at`, a `width`, the way it `faces` at rest, how far it can `swivel` to either side, and a `reflectivity` (0.9 if left out). It needs a clear circle as wide as itself, and shades other beams wherever it can swing to. |
+| `mirrors` | Each has a `name`, a pivot `at`, a `width`, the way it `faces` at rest, how far it can `swivel` to either side, and a `reflectivity` (0.9 if left out). It needs a clear circle as wide as itself, and shades other beams wherever it can swing to. For `--budget`, it may have a whole `cost` from 1 to 1,000,000 (1 if left out), and be `required` (false if left out). |
 | `sun` | Two or more of `time` and `angle`, in order. The sun moves evenly between them. |
 
 ## What's proved
@@ -62,6 +92,15 @@ with y upward. Angles are in degrees: 0 is to the right, 90 is up and 180 is to 
 - **The day adds up.** The lit total counts the minutes in which a chain has the job, and with the
   dark total it makes 1,440. The timetable's spells cover the day with no gap or overlap. Printing
   them is only tested.
+- **Choosing mounts.** Each row's design is within the budget, costs what its row says, has every
+  required mount, and has no two mirrors too close to swing. No other such design beats the last row,
+  ties included, so a larger budget never does worse. Each row costs more than the one before and
+  beats it, and no design that's cheaper than the next row beats it. A budget is refused as too small
+  just when the required mounts cost more. Measuring whether two mirrors are too close, refusing
+  only above 50,000 designs, and printing the table are only tested.
+- **A design's figures** come from the same light, minute by minute, as a full plan of just its
+  mirrors, and its sun minutes are rounded to a tenth with halves up. That a scene file with just
+  those mirrors gives the same figures, timetable and animation is only tested.
 
 ## What's checked on every run
 Each beam, from the sky to the window, is checked in exact arithmetic, and the program would stop
@@ -87,6 +126,8 @@ seven mirrors to get down. They range from a few metres across to a few kilometr
 - **Whole days** are compared, minute by minute, with a model that tries every chain of any length.
   It shares the optics of one stretch and one mirror with the program, but not the search or the
   handover rule.
+- **Choices** among up to seven mounts are compared with a model that writes each set of them out as
+  a scene, plans it, and chooses afresh for every budget. A script times the twenty mounts.
 - **The animation** is played back from the SVG's text. In each frame the light stops at the walls,
   each mirror is within its limits, and the beam meets just the mirrors that the timetable names, at
   their fronts. The beam and the captions show light in just the minutes that it calls lit.

@@ -17,3 +17,7 @@ grep -Eq '^11:15  11:50 .*%  yard  ' timetable
 # Each line of the timetable that README.md quotes is one that's printed.
 sed -n '/^    From /,/ minutes$/s/^    //p' "$(dirname "$0")/../README.md" | grep -vx '…' > quoted
 if grep -vxFf timetable quoted; then exit 1; fi
+
+# So is the whole of its table of what each further sum buys.
+"$PROGRAM" "$example" day.svg --budget 3 | sed -n '/^Cost /,$p' > prices
+sed -n '/^    Cost /,/^    Not built/p' "$(dirname "$0")/../README.md" | sed 's/^    //' | cmp - prices
