@@ -40,18 +40,25 @@ pub fn choose(
     }
   }
 
-  // No design within the budget beats the last row.
+  // No design within the budget beats the last row, and none that's cheaper than the next row beats
+  // an earlier one.
   claim if succeeds {
     every design: Design {
       if is_design(proposal.mounts, budget, design) {
-        not beats(
-          goal,
-          Rated { design, score: score_of(proposal, design, policy, max_mirrors) },
-          result[result.size - 1],
-        )
+        every at, row in result {
+          if at == result.size - 1 or design.cost < result[at + 1].design.cost {
+            not beats(
+              goal,
+              Rated { design, score: score_of(proposal, design, policy, max_mirrors) },
+              row,
+            )
+          }
+        }
       }
     }
   }
+
+  claim if succeeds { is_rising(goal, result) }
 
   best_buys(rate(proposal, designs.all_within(proposal, budget), policy, max_mirrors), goal)
 }
@@ -70,6 +77,10 @@ fn rate(proposal: Proposal, all: [Design], policy: Policy, max_mirrors: Int) -> 
 }
 
 fn score_of(proposal: Proposal, design: Design, policy: Policy, max_mirrors: Int) -> Score {
+  spec lights = day.light_by_minute(design.scene(proposal), policy, max_mirrors)
+  claim result.lit == lights.count(light => light is not none)
+  claim -50_000 <= lights.sum(light => light else 0) - result.sun_tenths * 100_000 < 50_000
+
   Score(day.light_by_minute(design.scene(proposal), policy, max_mirrors).filter_map(light => light))
 }
 
@@ -100,14 +111,17 @@ spec fn beats(goal: Goal, one: Rated, other: Rated) -> Bool {
   one.design.extras < other.design.extras
 }
 
+// Each row costs more than the one before it, and is better.
+spec fn is_rising(goal: Goal, rows: [Rated]) -> Bool {
+  every at in 1..rows.size {
+    rows[at - 1].design.cost < rows[at].design.cost and beats(goal, rows[at], rows[at - 1])
+  }
+}
+
 // Returns each design that some budget would choose, cheapest first.
 fn best_buys(rated: [Rated], goal: Goal) -> List<Rated> {
   claim every row in result { rated.has(row) }
-
-  // Each row costs more than the one before it, and is better.
-  claim every at in 1..result.size {
-    result[at - 1].design.cost < result[at].design.cost and beats(goal, result[at], result[at - 1])
-  }
+  claim is_rising(goal, result)
 
   // The first row is as cheap as any design. Only a budget that reaches the next row can beat one.
   claim every rival in rated {
