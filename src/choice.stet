@@ -166,6 +166,7 @@ fn best_buys(rated: [Rated], goal: Goal) -> List<Rated> {
         and goal.rank(rows[at].score) < goal.rank(rows[at - 1].score)
     }
 
+    // The last row has the best score so far.
     invariant every rival in in_order[..done] {
       rows.size > 0 and goal.rank(rows[rows.size - 1].score) <= goal.rank(rival.score)
     }
