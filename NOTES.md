@@ -1,12 +1,15 @@
 # Notes
 
 ## Open questions about the spec
-None.
+- What should `--stow` do with a mirror that can't turn that far? The ticket doesn't say, and rule 3
+  forbids passing a limit, so for now it stops at the limit that's nearer to the angle. It still
+  counts as stowed, and its Stow turn shows where it stops. None of the example's five mirrors can
+  face down, so `--stow 270` leaves them all tilted.
 
 ## Rules that must always hold
 1. Light never passes through a wall.
 2. Light never reflects from a mirror's back.
-3. No mirror is turned past its limits.
+3. No mirror is turned past its limits, even to stow it.
 4. A working chain is kept until it fails, or another beats it by the chosen margin.
 5. The room is never left dark while some chain of at most `--max-mirrors` would work.
 6. Lit and dark minutes add up to the whole day.
@@ -17,6 +20,9 @@ None.
 10. No other design beats it, so a larger budget never does worse.
 11. Running the scene with only a row's mirrors gives that row's figures, and for the last row the
     same timetable and animation.
+12. A mirror is in place in every minute that it works.
+13. In each of its stowed minutes, the animation shows a mirror at the Stow turn that's printed.
+14. Apart from its two columns, the timetable is the same with `--stow` as without.
 
 ## Other rules
 - Without `--budget`, every mount is built. The timetable names the built mirrors that never work.
@@ -61,7 +67,15 @@ None.
 - A scene is refused if the buildings' sides run within 1.5 mm of the glass, without being in line
   with it, for more than a fiftieth of the window and more than 5 mm.
 - Places are within 10 km of the origin, and a mirror is at least 1 cm wide.
-- Mirrors start the day at rest. An idle one stays put until 20 minutes before its next job.
-- The animation loops from 20 minutes before sunrise to 20 after sunset. A viewer that can't animate
-  shows the brightest minute.
+- Without `--stow`, mirrors start the day at rest. An idle one stays put until 20 minutes before its
+  next job, as it does with `--stow` between jobs that leave no stowed minute.
+- With `--stow`, mirrors start the day in the stowed position, unless they work at 00:00. One whose
+  first job is before 00:21 swings out evenly in the time that it has.
+- The day doesn't wrap at midnight. Only that day's jobs decide which minutes are stowed, and a swing
+  back that midnight cuts short keeps its usual pace.
+- A stowing mirror swings within its limits, even if that's the long way round. If the angle is
+  straight behind its rest, it turns counterclockwise. A Stow turn that would round to -180.0° is
+  printed as 180.0°.
+- The animation loops from 20 minutes before sunrise to 20 after sunset, so it leaves out the stowed
+  minutes of the night. A viewer that can't animate shows the brightest minute.
 - The SVG may replace any file but the scene.
