@@ -66,6 +66,12 @@ pub fn Swivel.aim(self, source: Bearing, target: Bearing) -> Turn? {
   if turn.abs() <= @limit { turn } else { none }
 }
 
+// Returns the turn that faces the mirror `toward`, or as near to it as its limits allow.
+pub fn Swivel.nearest_turn(self, toward: Bearing) -> Turn {
+  // Measured backward, so that a half turn comes out counterclockwise.
+  (-bearing(@rest - toward)).clamp(-@limit, @limit)
+}
+
 // How far a beam is from meeting a mirror squarely, on whichever of its front and back it falls.
 spec fn slant(facing: Int, beam: Int) -> Int {
   min(off_axis(facing, beam).abs(), off_axis(facing + 180_000_000, beam).abs())

@@ -52,3 +52,26 @@ test "a mirror turns as square to a beam as its limits allow, with either face" 
   expect slant_degrees(swivel(250, 45), beam) == 0.0
   expect slant_degrees(swivel(0, each(90, 180)), beam) == 0.0
 }
+
+fn nearest_degrees(mirror: Swivel, toward: Int) -> F64 {
+  in_degrees(mirror.nearest_turn(bearing(toward * degree)))
+}
+
+test "a mirror turns to face a way that's within its limits" {
+  expect nearest_degrees(swivel(45, each(135, 150, 180)), each(270, -90)) == -135.0
+  expect nearest_degrees(swivel(190, 120), 270) == 80.0
+  expect nearest_degrees(swivel(0, 0), each(-360, 0, 360)) == 0.0
+}
+
+test "a mirror that can't face that way stops at the nearer limit" {
+  expect nearest_degrees(swivel(45, 20), 270) == -20.0
+  expect nearest_degrees(swivel(190, 40), 270) == 40.0
+  expect nearest_degrees(swivel(89, 170), 270) == -170.0
+  expect nearest_degrees(swivel(45, 0), 270) == 0.0
+}
+
+test "a mirror turns counterclockwise toward what's straight behind it" {
+  (rest, toward) = each((90, 270), (-90, 90), (0, 180), (180, 0))
+  expect nearest_degrees(swivel(rest, 180), toward) == 180.0
+  expect nearest_degrees(swivel(rest, 30), toward) == 30.0
+}
