@@ -2,6 +2,7 @@
 import cli
 import io
 import system
+import ./angles { Bearing }
 import ./choice { Goal }
 import ./day
 import ./designs { Budget, Refusal }
@@ -23,11 +24,27 @@ data Options {
   seconds: Seconds = 40.0,  // how long the animation takes
   budget: Budget?,          // build only the best mounts that cost at most this much in all
   goal: Goal?,              // what --budget buys the most of, which is minutes if left out
+  stow: Facing?,            // turn idle mirrors to face this way, where 270 and -90 are down
 } where budget is not none or goal is none, "--for needs --budget"
 
 type MarginPercent = F64 where 0.0 <= it <= 10_000_000.0, "must be 0 to 10,000,000"
 type LightPercent = F64 where 0.0001 <= it <= 100.0, "must be 0.0001 to 100"
 type Seconds = F64 where 0.1 <= it <= 86_400.0, "must be 0.1 to 86,400"
+
+// This reads its own text, so that even a value that isn't a number is told the range.
+data Facing { degrees: scene.Facing }
+
+Facing is Shown {
+  fn text(self) -> Text { "{@degrees}" }
+}
+
+Facing is FromText {
+  misfit = "must be -360 to 360 degrees"
+
+  fn read(text: Str) -> Facing? { Facing { degrees: try scene.Facing.of(try text.to_float()) } }
+}
+
+fn Facing.bearing(self) -> Bearing { angles.bearing(angles.from_degrees(@degrees)) }
 
 Options is cli.Cli {
   scene as "SCENE",
@@ -35,7 +52,8 @@ Options is cli.Cli {
   margin as "--margin PERCENT",
   min_light as "--min-light PERCENT",
   budget as "--budget N",
-  goal as "--for GOAL"
+  goal as "--for GOAL",
+  stow as "--stow ANGLE"
 }
 
 fn Options.policy(self) -> Policy {
@@ -86,9 +104,10 @@ fn main() -> u8 {
   }
 
   planned = day.plan(section, options.policy(), options.max_mirrors)
+  stow = options.stow?.bearing()
   svg = picture.draw(section, planned, options.seconds)
   io.save_or_print(options.svg.path(), add => add(svg)) catch e { return complain(3, "{e}") }
-  io.with_stdout(print => print(timetable.report(section, planned) + price_table)) catch e {
+  io.with_stdout(print => print(timetable.report(section, planned, stow) + price_table)) catch e {
     return complain(3, "the timetable is incomplete: {e}")
   }
 

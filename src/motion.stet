@@ -51,6 +51,10 @@ fn next_job(working: [Turn?], minute: Size) -> (Size, Turn)? {
   none
 }
 
+pub fn stowed_minutes(working: [Turn?]) -> Size {
+  List.filled_by(working.size, minute => is_stowed(working, minute)).count(stowed => stowed)
+}
+
 fn is_stowed(working: [Turn?], minute: Int) -> Bool {
   every near in max(minute - swing_minutes, 0)..min(minute + swing_minutes + 1, working.size) {
     working[near] is none

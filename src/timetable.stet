@@ -1,17 +1,18 @@
 // The timetable, as text.
 import unicode
-import ./angles { Turn }
+import ./angles { Bearing, Turn }
 import ./chains { Chain, Light }
 import ./day { Cause, Day }
+import ./motion
 import ./scene { Scene }
 import ./spells { Spell, State }
 import ./sun { Time }
 
-pub fn report(scene: Scene, planned: Day) -> Text {
+pub fn report(scene: Scene, planned: Day, stow: Bearing? = none) -> Text {
   totals = spells.totals(planned)
   var text = "{scene.title}\n\n{spell_table(scene, planned)}\n"
   text.add("{totals.lit} lit + {totals.dark} dark = {totals.lit + totals.dark} minutes\n")
-  if not scene.mirrors.is_empty() { text.add("\n{mirror_table(scene, planned)}") }
+  if not scene.mirrors.is_empty() { text.add("\n{mirror_table(scene, planned, stow)}") }
   text
 }
 
@@ -31,6 +32,9 @@ fn path_of(scene: Scene, chain: Chain) -> Text {
 pub fn percent(light: Light) -> Text { "{(F64(light) / 10_000.0).to_fixed(1)}%" }
 
 fn degrees(turn: Turn) -> Text { "{angles.in_degrees(turn).round_to(1).to_fixed(1)}°" }
+
+// A turn that's just short of a half turn clockwise would round to -180.0° too.
+fn stow_degrees(turn: Turn) -> Text { degrees(turn).replace("-180.0", "180.0") }
 
 fn span(low: Str, high: Str) -> Text {
   if low == high { low } else { "{low} to {high}" }
@@ -60,17 +64,25 @@ fn spell_row(scene: Scene, planned: Day, spell: Spell) -> List<Text> {
   [from, to, "{spell.minutes()}", "lit", range, what, explain(first.cause)]
 }
 
-fn mirror_table(scene: Scene, planned: Day) -> Text {
+fn mirror_table(scene: Scene, planned: Day, stow: Bearing?) -> Text {
   var rows: List<List<Text>> = [["Mirror", "Minutes", "Limit", "Turned"]]
+  if stow is not none { rows[0].append(["Stowed", "Stow turn"]) }
   for index, mirror in scene.mirrors {
-    turns = day.working_turns(planned, index).filter_map(turn => turn).sorted()
+    working = day.working_turns(planned, index)
+    turns = working.filter_map(turn => turn).sorted()
     used = match turns {
       [] => "never used"
       else => span(degrees(turns[0]), degrees(turns[turns.size - 1]))
     }
 
-    rows.push([mirror.name, "{turns.size}", "±{degrees(mirror.swivel.limit)}", used])
+    var row: List<Text> = [mirror.name, "{turns.size}", "±{degrees(mirror.swivel.limit)}", used]
+    if stow is some(facing) {
+      row.push("{motion.stowed_minutes(working)}")
+      row.push(stow_degrees(mirror.swivel.nearest_turn(facing)))
+    }
+
+    rows.push(row)
   }
 
-  unicode.format_table(rows, [:left, :right, :right])
+  unicode.format_table(rows, [:left, :right, :right, :left, :right, :right])
 }
