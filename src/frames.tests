@@ -1,7 +1,7 @@
 // Plays the animation back from the SVG's text, as a viewer would, and judges each frame by the
 // site as it was given and by the printed timetable.
 import vectors { Vec2 }
-import ./angles { Swivel }
+import ./angles { Bearing, Swivel }
 import ./handover { Policy }
 import ./plane { Patch, Point, Segment }
 import ./sites { Layout, Mount, Site }
@@ -80,11 +80,12 @@ fn expect_stops_at(light: List<Point>, walls: [Segment]) {
   }
 }
 
+fn turn_between(from: F64, to: F64) -> F64 { (to - from) - ((to - from) / 360.0).round() * 360.0 }
+
 // The mirror is within its limits, and a beam either misses it or ends on its front. Returns how
 // many do that.
 fn patches_on(mount: Mount, facing: F64, patches: [Patch]) -> Int {
-  turn = (facing - mount.faces) - ((facing - mount.faces) / 360.0).round() * 360.0
-  expect turn.abs() <= mount.swivel + 1e-9
+  expect turn_between(mount.faces, facing).abs() <= mount.swivel + 1e-9
 
   rest = angles.bearing(angles.from_degrees(facing))
   glass = Sweep(mount.at, mount.width, Swivel { rest, limit: 0 })
@@ -106,11 +107,24 @@ fn ends_on(mount: Mount, facing: Int, patch: Patch) -> Bool {
   }))
 }
 
-fn expect_frames(site: Site, policy: Policy) {
+// What the timetable says of one mirror's stowing.
+data Stowing { minutes: List<Bool>, turn: F64 }
+
+fn stowing_of(report: Str, rows: [Row], name: Str) -> Stowing {
+  works = rows.map(row => row.what.split_text(" → ").has(name))
+  minutes = List.filled_by(1440, at => not works[max(at - 20, 0)..min(at + 21, 1440)].has(true))
+  [.., count, turn] = between(report, "\n{name} ", "\n").words().list() else panic("it has a row")
+  expect count == "{minutes.count(is_stowed => is_stowed)}"
+  Stowing { minutes, turn: number(turn.trim_suffix("°")) }
+}
+
+fn expect_frames(site: Site, policy: Policy, stow: Bearing? = none) {
   scene = site.scene()
   planned = day.plan(scene, policy, 8)
-  rows = rows_by_minute(timetable.report(scene, planned))
-  svg = picture.draw(scene, planned, 30.0)
+  report = timetable.report(scene, planned, stow)
+  rows = rows_by_minute(report)
+  svg = picture.draw(scene, planned, 30.0, stow)
+  stowings = stow.map(_ => scene.mirrors.map(mirror => stowing_of(report, rows, mirror.name)))
 
   // The clock has a key for each frame, and nothing else changes in between.
   [hours, minutes] = after_each(between(svg, "url(#slot)", "</g></g>"), "<g ")
@@ -169,8 +183,13 @@ fn expect_frames(site: Site, policy: Policy) {
     // Each strip of the light comes to and goes from just the mirrors that the timetable names.
     for index, mount in site.mounts {
       is_named = row.what.split_text(" → ").has("m{index}")
-      expect patches_on(mount, number(facings[index].at(time)), patches)
-        == if is_named { 2 * indoors.size } else { 0 }
+      facing = number(facings[index].at(time))
+      expect patches_on(mount, facing, patches) == if is_named { 2 * indoors.size } else { 0 }
+
+      // The stow turn is printed to a tenth of a degree.
+      if stowings is some(printed) and printed[index].minutes[minute] {
+        expect turn_between(mount.faces + printed[index].turn, facing).abs() <= 0.05 + 1e-9
+      }
     }
   }
 
@@ -193,7 +212,12 @@ test "each frame keeps the rules, and shows what the timetable says" (
   expect_frames(sites.generate(layout, seed), Policy { minimum, margin })
 }
 
+test "so does each frame with stowed mirrors" (layout: Layout, seed: u64, stow: Bearing) {
+  expect_frames(sites.generate(layout, seed), Policy { minimum: 1, margin: 0 }, stow)
+}
+
 test "so does each frame of a day that's 24 hours long" {
   sun = [(Time { minutes: 0 }, 1), (Time { minutes: 1440 }, 179)]
-  expect_frames(Site { ..sites.court(2), sun }, Policy { minimum: 20_000, margin: 1000 })
+  stow: Bearing? = each(none, -angles.right_angle)
+  expect_frames(Site { ..sites.court(2), sun }, Policy { minimum: 20_000, margin: 1000 }, stow)
 }

@@ -105,7 +105,7 @@ fn main() -> u8 {
 
   planned = day.plan(section, options.policy(), options.max_mirrors)
   stow = options.stow?.bearing()
-  svg = picture.draw(section, planned, options.seconds)
+  svg = picture.draw(section, planned, options.seconds, stow)
   io.save_or_print(options.svg.path(), add => add(svg)) catch e { return complain(3, "{e}") }
   io.with_stdout(print => print(timetable.report(section, planned, stow) + price_table)) catch e {
     return complain(3, "the timetable is incomplete: {e}")

@@ -754,6 +754,20 @@ test "a mirror that can't face the stow angle is stowed at its nearer limit" wit
   expect_command(at_noon([low_mirror(), upward, fixed]), "--stow 270", CommandResult { stdout })
 }
 
+test "the animation swings a mirror out for its job, and back to be stowed" with scenarios {
+  // The sun is up from 11:00 to 14:00, but the house hides it for the first hour and the last.
+  sun = [("11:00", 5), ("11:59", 5), ("12:00", 90), ("12:59", 90), ("13:00", 5), ("14:00", 5)]
+  source = block_json([yard_mirror()], sun)
+
+  // It works at 45°, and there are 21 steps of 5° from there to -60°.
+  steps = List.filled_by(21, step => -60 + 5 * step)
+  facings = (steps + [45] + steps.reversed()).map(facing => "{facing}").join(";")
+  scenarios.run(main, autostart: false, files: [("scene", source.bytes)], () => {
+    expect run_command("scene out --stow 300").stdout.ends_with("1340    -105.0°\n")
+    expect read_file("out") is some(svg) and svg.contains("type='rotate' values='{facings}'")
+  })
+}
+
 test "a bad stow angle exits with 2, and the message gives the range" with scenarios {
   stderr = "sunlight: --stow must be -360 to 360 degrees (see --help)\n"
   value = each(" 360.5", " -360.001", " 1e999", " nan", " inf", " down", "=")

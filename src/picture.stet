@@ -1,6 +1,7 @@
 // Lays out the animated SVG.
 import markup
 import vectors { Vec2, vec2 }
+import ./angles { Bearing }
 import ./dashboard { panel_width }
 import ./day { Day }
 import ./film { Film }
@@ -70,10 +71,10 @@ fn mirror_label(view: View, mirror: scene.Mirror) -> Html {
   "<text x='{at.x.round()}' y='{at.y.round()}' dy='4' text-anchor='middle'>{mirror.name}</text>"
 }
 
-pub fn draw(scene: Scene, planned: Day, seconds: F64) -> Text {
+pub fn draw(scene: Scene, planned: Day, seconds: F64, stow: Bearing? = none) -> Text {
   film = Film(planned, seconds)
   view = View.of_scene(scene)
-  drawing: Html = "<g id='section'>{section.draw(scene, planned, film, view.pixel)}</g>"
+  drawing: Html = "<g id='section'>{section.draw(scene, planned, film, view.pixel, stow)}</g>"
   labels = scene.mirrors.map(mirror => mirror_label(view, mirror))
   close_up = View.of_room(scene).show("close-up", 0.0, 116.0, "<use href='#section'/>", [])
   ranked = dashboard.shares(planned)

@@ -3,7 +3,7 @@
 import colors
 import markup
 import vectors { vec2 }
-import ./angles { Turn }
+import ./angles { Bearing, Turn }
 import ./beams
 import ./day { Day, Slot }
 import ./film { Film }
@@ -13,10 +13,10 @@ import ./motion
 import ./shadows
 
 // `pixel` is how many millimetres a pixel of the picture spans, which sets the width of lines.
-pub fn draw(scene: Scene, planned: Day, film: Film, pixel: F64) -> Html {
+pub fn draw(scene: Scene, planned: Day, film: Film, pixel: F64, stow: Bearing?) -> Html {
   turns = List.filled_by(
     scene.mirrors.size,
-    index => motion.turns(scene.mirrors[index].swivel, day.working_turns(planned, index)),
+    index => motion.turns(scene.mirrors[index].swivel, day.working_turns(planned, index), stow),
   )
 
   mirrors = List.filled_by(
