@@ -68,6 +68,13 @@ pub fn Swivel.aim(self, source: Bearing, target: Bearing) -> Turn? {
 
 // Returns the turn that faces the mirror `toward`, or as near to it as its limits allow.
 pub fn Swivel.nearest_turn(self, toward: Bearing) -> Turn {
+  claim result.abs() <= @limit and result != -180_000_000
+
+  // No turn within its limits comes nearer.
+  claim every turn in -@limit..=@limit {
+    off_axis(@rest + turn, toward).abs() >= off_axis(@rest + result, toward).abs()
+  }
+
   // Measured backward, so that a half turn comes out counterclockwise.
   (-bearing(@rest - toward)).clamp(-@limit, @limit)
 }
