@@ -27,6 +27,7 @@ Light is a percentage of what the sun would bring if it shone squarely on the wh
 | `--seconds N` | 40 | How long the animation takes. |
 | `--budget N` | none | Build only the best mounts that cost at most N in all, from 0 to 1,000,000,000. Without it, every mount is built. |
 | `--for GOAL` | `minutes` | What the budget buys the most of: lit `minutes`, or `light`. It needs `--budget`. |
+| `--stow ANGLE` | none | Turn idle mirrors to face this way, from -360 to 360, as far as their limits allow. Both 270 and -90 are down. |
 
 It exits with 1 for a bad scene or a budget that it refuses, 2 for a bad command line or a file that
 it can't read, and 3 if it can't write.
@@ -59,6 +60,27 @@ required mounts that cost more than the budget. In the example courtyard, on fou
 mounts with a budget for four (6,196 designs) take about 6 seconds, and 50,000 designs about two
 minutes.
 
+## Stowing idle mirrors
+An idle mirror stays where its last job left it, unless you give it a way to face:
+
+    tmp/main examples/courtyard.json day.svg --stow 270
+
+A mirror is *stowed* in each minute that's more than 20 minutes from all of its work that day. It
+starts the day in that position, swings evenly out in the 20 minutes before a job, and swings back in
+the 20 after, unless its next job is too soon to leave a stowed minute. The table of mirrors gains
+its stowed minutes, and its turn from rest when it's stowed:
+
+    Mirror   Minutes   Limit  Turned           Stowed  Stow turn
+    eave         314  ±35.0°  -31.5° to 24.6°    1011     -35.0°
+    parapet      476  ±40.0°  -39.9° to 23.5°     855      40.0°
+    mast         188  ±25.0°  4.8° to 24.9°      1212     -25.0°
+    relay        147  ±30.0°  10.4°              1218      30.0°
+    yard         658  ±20.0°  -3.5° to 9.3°       713     -20.0°
+
+**A mirror that can't turn that far stops at its nearer limit,** as all five do here. To face down,
+they'd need a larger `swivel`. Stowing changes no chain, no light and no choice of mounts, since a
+mirror shades beams wherever it can swing to.
+
 ## The scene
 A JSON file, like [examples/courtyard.json](examples/courtyard.json). Places are `[x, y]` in metres,
 with y upward. Angles are in degrees: 0 is to the right, 90 is up and 180 is to the left.
@@ -82,6 +104,10 @@ with y upward. Angles are in degrees: 0 is to the right, 90 is up and 180 is to 
 - **Limits.** Every turn that a beam needs is within its mirror's limits, and no chain uses a mirror
   twice. Between jobs, a mirror stays within its limits, and is in place when it's next needed.
   Handing it its own jobs is only tested, though they're checked against its limits on every run.
+- **Stowing.** A mirror's stow turn is within its limits, and no turn within them faces nearer to the
+  angle. It's at that turn in each stowed minute, and at 00:00 unless it's working. Stowed counts
+  just those minutes. The limits above hold with `--stow` too. Reading the angle, the evenness of the
+  swings, the motion between close jobs, and printing and drawing all this are only tested.
 - **Walls.** Every point on the outline of the room or of a building, once its corners are rounded
   to millimetres, is on a wall or in the window. That there are no other walls is only tested.
 - **Handovers.** Through the whole day, a working chain is kept exactly until it fails or is
@@ -130,6 +156,8 @@ seven mirrors to get down. They range from a few metres across to a few kilometr
   a scene, plans it, and chooses afresh for every budget. A script times the twenty mounts.
 - **The animation** is played back from the SVG's text. In each frame the light stops at the walls,
   each mirror is within its limits, and the beam meets just the mirrors that the timetable names, at
-  their fronts. The beam and the captions show light in just the minutes that it calls lit.
+  their fronts. The beam and the captions show light in just the minutes that it calls lit. In its stowed
+  minutes, each mirror is at the Stow turn that's printed.
+- **Runs with `--stow`** print the same as those without, but for the two columns.
 - The sunshine in the courtyard and the light inside the room are compared with single rays. The
   scene's reader and the command line are tested too.

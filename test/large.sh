@@ -26,3 +26,8 @@ END
 "$PROGRAM" shaft.json shaft.svg --max-mirrors 100 > timetable
 grep -qx '1233 lit + 207 dark = 1440 minutes' timetable
 tail -n 1 shaft.svg | grep -qx '</svg>'
+
+"$PROGRAM" shaft.json stowed.svg --max-mirrors 100 --stow 270 > timetable
+grep -qx '1233 lit + 207 dark = 1440 minutes' timetable
+grep -Eq '^m97 .* never used +1440 +-90.0°$' timetable
+tail -n 1 stowed.svg | grep -qx '</svg>'

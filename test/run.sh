@@ -21,3 +21,7 @@ if grep -vxFf timetable quoted; then exit 1; fi
 # So is the whole of its table of what each further sum buys.
 "$PROGRAM" "$example" day.svg --budget 3 | sed -n '/^Cost /,$p' > prices
 sed -n '/^    Cost /,/^    Not built/p' "$(dirname "$0")/../README.md" | sed 's/^    //' | cmp - prices
+
+# And its table of stowed mirrors.
+"$PROGRAM" "$example" day.svg --stow 270 | sed -n '/^Mirror /,$p' > stowed
+sed -n '/^    Mirror /,/^    yard /s/^    //p' "$(dirname "$0")/../README.md" | cmp - stowed
