@@ -95,51 +95,52 @@ with y upward. Angles are in degrees: 0 is to the right, 90 is up and 180 is to 
 | `sun` | Two or more of `time` and `angle`, in order. The sun moves evenly between them. |
 
 ## What's proved
+These rules are proved of the planning. Reading the scene and the options, and printing and drawing
+the results, are only tested.
 - **Aiming.** A mirror is only aimed within its limits, with the light arriving and leaving at its
-  front, at equal angles. It's only given up on when no turn would send the light exactly at the
-  middle of its target. Working out the directions that it's given is only tested.
-- **A mirror's reach.** The angle found for its shadow is the squarest to the beam that it can turn
-  within its limits, with its front or its back. That the shadow made from that angle takes no more
-  light than it should is only tested.
-- **Limits.** Every turn that a beam needs is within its mirror's limits, and no chain uses a mirror
-  twice. Between jobs, a mirror stays within its limits, and is in place when it's next needed.
-  Handing it its own jobs is only tested, though they're checked against its limits on every run.
-- **Stowing.** A mirror's stow turn is within its limits, and no turn within them faces nearer to the
-  angle. It's at that turn in each stowed minute, and at 00:00 unless it's working. Stowed counts
-  just those minutes. The limits above hold with `--stow` too. Reading the angle, the evenness of the
-  swings, the motion between close jobs, and printing and drawing all this are only tested.
-- **Walls.** Every point on the outline of the room or of a building, once its corners are rounded
-  to millimetres, is on a wall or in the window. That there are no other walls is only tested.
-- **Handovers.** Through the whole day, a working chain is kept exactly until it fails or is
-  beaten by the margin, a new one is the brightest found, and the reason recorded is the true one.
-  A minute of daylight is dark only if none of the chains found works, and the night is always dark.
-  A lit minute's beam is its own chain's, under its own sun, and has passed the checks below. Finding
-  the chains, rating their light, breaking ties and placing the sun are only tested.
+  front, at equal angles. It's passed over only when no turn within them would send the light exactly
+  at the middle of its target. Working out which way the light and the target lie is only tested.
+- **A mirror's shadow** is worked out for the turn, within its limits, that stands most squarely
+  across the beam. That the shadow then takes no more light than it should is only tested.
+- **Limits.** A mirror stays within its limits all day, with or without `--stow`, and is in place in
+  each minute that it works. No chain uses a mirror twice. Picking out each mirror's own jobs from the
+  day's plan, which this rule and the next rely on, is only tested.
+- **Stowing.** A mirror's stow turn faces as near to the angle as its limits allow. It's at that turn
+  in each stowed minute, and at 00:00 unless it's working. Stowed counts just its stowed minutes. That
+  it swings evenly, and how it moves between close jobs, are only tested.
+- **Walls.** The outlines of the room and the buildings, with their corners rounded to millimetres,
+  have no gap but the window. That there are no walls anywhere else is only tested.
+- **Handovers, among the chains that the search finds.** A working chain is kept exactly until it
+  fails or is beaten by the margin. A new one is the brightest, and the reason recorded is the true
+  one. A minute of daylight is dark only if no chain works, and the night is always dark. A lit
+  minute's beam is traced for its own chain and sun, and has passed the checks below. That the search
+  finds the brightest chain is only tested. So are measuring a chain's light, breaking ties and
+  placing the sun.
 - **The day adds up.** The lit total counts the minutes in which a chain has the job, and with the
-  dark total it makes 1,440. The timetable's spells cover the day with no gap or overlap. Printing
-  them is only tested.
-- **Choosing mounts.** Each row's design is within the budget, costs what its row says, has every
-  required mount, and has no two mirrors too close to swing. No other such design beats the last row,
-  ties included, so a larger budget never does worse. Each row costs more than the one before and
-  beats it, and no design that's cheaper than the next row beats it. A budget is refused as too small
-  just when the required mounts cost more. Measuring whether two mirrors are too close, refusing
-  only above 50,000 designs, and printing the table are only tested.
-- **A design's figures** come from the same light, minute by minute, as a full plan of just its
-  mirrors, and its sun minutes are rounded to a tenth with halves up. That a scene file with just
-  those mirrors gives the same figures, timetable and animation is only tested.
+  dark total it makes 1,440. The timetable's rows cover the day with no gap or overlap.
+- **Choosing mounts.** Each design in the table is within the budget, costs what its row says, has
+  every required mount, and has no two mirrors too close to swing. No other design beats the last row,
+  even on a tie-break, so a larger budget never does worse. Each row costs more than the one before
+  and beats it, and is the best that can be had for less than the next row costs. A budget is refused
+  as too small just when the required mounts cost more. Measuring whether two mirrors are too close,
+  and refusing only above 50,000 designs, are only tested.
+- **A design's figures** count the same light, minute by minute, as a timetable planned for just its
+  mirrors. Its sun minutes are rounded to a tenth, halves up. That you get the same figures, timetable
+  and animation by deleting the other mirrors from the scene file is only tested.
 
 ## What's checked on every run
-Each beam, from the sky to the window, is checked in exact arithmetic, and the program would stop
-rather than use one that failed. It's proved that a beam which passes:
-- has no point in common with a wall;
-- has none in common with a mirror at any turn within its limits, but for the mirrors at the two
-  ends of that stretch;
+Each beam in the timetable is checked in exact arithmetic, from the sky to the window, and the program
+would stop rather than use one that failed. With `--budget`, that covers only the design that's built,
+and not the table's other rows. It's proved that a beam which passes:
+- touches no wall;
+- touches no mirror, however that's turned within its limits, except the ones that each straight
+  stretch runs between;
 - lands on the glass of each mirror in its chain, and leaves from the same place, and no part of the
   stretch before or after is behind that mirror. Corners are rounded, so this allows a millimetre.
 
-The checks take each mirror's facing and limits as directions, to a billionth. Working those out from
-its angles is only tested. So is that a beam starts beyond the buildings and ends on the window, and
-that the checks never stop the program.
+It's only tested that the checks are given each mirror's true facing and limits, and that they never
+stop the program. So is that the beam they check is the whole beam: that it starts beyond the
+buildings, ends on the window, and is as wide as its Light implies.
 
 ## What's only tested
 The generated sites have windows that face left, right and up or that slope, overlapping buildings,
