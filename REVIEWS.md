@@ -74,3 +74,64 @@ Raising it is also the natural thing to try after "no chain works".
   a 1° corner, and names with markup, emoji or 100,000 letters.
 - Scenes that were cut short, doubled or piped in, and saving the SVG over the scene by a link, through
   a dangling link, to a folder and to a full disk.
+
+## 2027-01-07, second review, at f8e2d55
+Two small bugs, both in the picture as Chromium shows it. I saw no wrong timetable or choice of mounts,
+and no panic. The code hasn't changed since the first review, so its bug is still open.
+
+### Bug 1: a distant hill spoils the close-up of the room
+**Input.** Add a hill to the `buildings` of examples/courtyard.json, as an architect would to allow for
+the skyline. It's within the 10 km that NOTES.md allows. Run it with no options, and open the SVG.
+
+    {"name": "hill", "outline": [[4000, 0], [5000, 500], [5000, 0]]}
+
+**Right answer.** At 10:06 the close-up looks as it does without the hill, with a thin pane and the beam
+coming in through it. The room, the chain and the close-up's scale are all the same.
+
+**What it did.** The window is drawn as a solid blue slab that reaches over 6 m into the 8 m room. It
+hides half of the beam, which seems to start from the slab's underside. The light well outside is solid
+gray like the walls, so no light is seen to arrive. With the hill at 2 km the slab reaches 2.5 m in, and
+at 300 m the pane is already 0.8 m thick. The timetable isn't affected.
+
+### Bug 2: with Hebrew names, the chains are shown backward
+**Input.** In examples/courtyard.json, rename eave to `מרזב`, parapet to `מעקה`, mast to `תורן`, relay to
+`ממסר` and yard to `חצר`. Run it with no options, and open the SVG.
+
+**Right answer.** The arrows follow the light. At 10:06 they lead from eave to relay to yard.
+
+**What it did.** The names run from right to left, but the arrows still point right. So the caption
+shows yard → relay → eave, against the beam that's drawn beside it. Every chain of two or more mirrors
+in the legend is backward too.
+
+### For the owner to decide
+- **A distant building shrinks the courtyard to a dot.** With the hill above, the main view is nearly
+  all sky. The courtyard is about 4 pixels wide, under a heap of names, and no mirror can be seen to
+  turn. At 300 m it's about 65 pixels. No option frames the view.
+- **`--for light` doesn't count a mirror's light on top of direct sun.** Take a 1 m skylight under a sun
+  that goes from 60° to 80°, and a 2 m mirror that's 4 m up and 2 m to the left. Direct sun brings 86% to
+  98%. By my model the mirror would add 80% to 56% more, but it's "Not built". NOTES.md counts one chain
+  at a time, but README.md's account of sun minutes doesn't warn of that.
+- **Naming two scenes destroys the second.** `tmp/main a.json b.json`, as `tmp/main *.json` might give,
+  replaces b.json with the SVG and exits with 0. NOTES.md lets the SVG replace any file but the scene.
+- **Louvres that touch the glass are refused.** Ten thin slats at 45°, each with its tip on the example's
+  window, get "a wall covers the window: make the window's ends corners of it". That advice doesn't fit.
+  Eight are accepted, and so are ten that stand 2 mm out. This follows from NOTES.md's fiftieth.
+- **A finely drawn roof makes a very large SVG:** 8 MB for 1,000 corners, and 75 MB for 10,000.
+  Chromium still showed both.
+
+### What I tried
+- 621 scenes of 6 to 11 mirrors on a half-metre grid, so that things line up, touch and tie. They had
+  skylights, bay, sloping and corner windows, and suns that turn back or are up at midnight. I compared
+  every minute with a model of my own that tries every chain, to within 2.2 mm at each edge: the light,
+  the darkness, the margin and the reason for each handover. The longest chain had seven mirrors.
+- 1,003 budgets over seven mounts, mostly `--for light`, with required mounts, alternatives for one spot
+  and `--stow`. I compared every row with running each set by itself, and the last row's timetable and
+  SVG byte for byte. Another 199 were rightly refused.
+- About 51,000 such scenes for panics and malformed SVG, shrunk up to 50 times or enlarged up to 500,
+  with corners a millimetre off and suns that graze a wall or the horizon.
+- Chromium's own playback of every minute of four animations, with `--seconds` from 0.1 to 86,400. Its
+  clock, captions, beams and stow turns agreed with the timetable. I also looked at a scene that's
+  9.9 km from the origin. I couldn't judge Japanese names, for want of a font.
+- Twenty mounts and a budget for four, with a grating (6 s) or a roof of 1,000 corners (16 s).
+- Scenes with a byte order mark, CRLF, UTF-16, a repeated key, a null, or invisible characters in names.
+  Saving to a named pipe, to standard output, to a private file and to a hard link of the scene.
