@@ -1,10 +1,7 @@
 # Notes
 
 ## Open questions about the spec
-- What should `--stow` do with a mirror that can't turn that far? The ticket doesn't say, and rule 3
-  forbids passing a limit, so for now it stops at the limit that's nearer to the angle. It still
-  counts as stowed, and its Stow turn shows where it stops. None of the example's five mirrors can
-  face down, so `--stow 270` leaves them all tilted.
+None.
 
 ## Rules that must always hold
 1. Light never passes through a wall.

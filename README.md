@@ -77,9 +77,9 @@ its stowed minutes, and its turn from rest when it's stowed:
     relay        147  ±30.0°  10.4°              1218      30.0°
     yard         658  ±20.0°  -3.5° to 9.3°       713     -20.0°
 
-**A mirror that can't turn that far stops at its nearer limit,** as all five do here. To face down,
-they'd need a larger `swivel`. Stowing changes no chain, no light and no choice of mounts, since a
-mirror shades beams wherever it can swing to.
+**A mirror that can't turn that far stops at its nearer limit,** and still counts as stowed. All five
+do that here. To face down, they'd need a larger `swivel`. Stowing changes no chain, no light and no
+choice of mounts, since a mirror shades beams wherever it can swing to.
 
 ## The scene
 A JSON file, like [examples/courtyard.json](examples/courtyard.json). Places are `[x, y]` in metres,
