@@ -811,3 +811,38 @@ fn without_last_cell(line: Str) -> Str {
   cells = line.split_text("  ").list()
   line.trim_suffix(cells[cells.size - 1]).trim_end()
 }
+
+// For an hour the sun is overhead, and one mirror can send it level to the window.
+fn noon_yard(more_buildings: [Text] = []) -> Text {
+  yard_json([mirror("yard", -4.0, 2.0, faces: 45, swivel: 30, width: 1.2)], more_buildings)
+    .replace(`"06:00", "angle": 0`, `"12:00", "angle": 90`)
+    .replace(`"18:00", "angle": 180`, `"13:00", "angle": 90`)
+}
+
+test "naming two scenes leaves the second as it was" with scenarios {
+  stdout = """
+    Sunlight into the basement
+
+    From   To     Minutes  Room  Light  Chain  Handover
+    00:00  12:00      720  dark         night
+    12:00  13:00       60  lit   56.0%  yard
+    13:00  24:00      660  dark         night
+
+    60 lit + 1380 dark = 1440 minutes
+
+    Mirror  Minutes   Limit  Turned
+    yard         60  ±30.0°  0.0°
+
+    """
+
+  stderr = "sunlight: the animation would overwrite b.json, which isn't a picture\n"
+  first = noon_yard()
+  second = noon_yard([`{"name": "blind", "outline": [[-0.01, 2.2], [-0.01, 2.4], [-0.01, 2.5]]}`])
+  files = [("a.json", first.bytes), ("b.json", second.bytes), ("day.svg", "last week's".bytes)]
+  scenarios.run(main, autostart: false, files: files, () => {
+    expect run_command("a.json b.json") == CommandResult { exit_code: 2, stderr }
+    expect read_file("b.json") == second
+    expect run_command("b.json day.svg") == CommandResult { stdout }
+    expect read_file("day.svg") is some(svg) and svg.starts_with("<svg")
+  })
+}
