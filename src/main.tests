@@ -1,6 +1,8 @@
 // These tests run the real main on a simulated machine.
+import file_details
+import random
 import tasks
-import server/scenarios { CommandResult, read_file, run_command }
+import server/scenarios { CommandResult, main_host, read_file, read_file_bytes, run_command }
 import ./samples { mirror, priced, yard_json }
 import ./sites { Layout }
 import ./tenders
@@ -844,5 +846,48 @@ test "naming two scenes leaves the second as it was" with scenarios {
     expect read_file("b.json") == second
     expect run_command("b.json day.svg") == CommandResult { stdout }
     expect read_file("day.svg") is some(svg) and svg.starts_with("<svg")
+  })
+}
+
+const picture_names: [Str; 4] = ["day.svg", "DAY.SVG", "b.json.sVg", ".svg"]
+const other_names: [Str; 6] = ["b.json", "svg", "daysvg", "day.svgz", "day.svg.bak", "day.svg/b"]
+const beginnings: [Str; 7] = ["", "<svg", "<sv", "<SVG", " <svg", "<?xml?><svg", "\{"]
+
+type Links = Int where 0 <= it <= 2
+
+test "a file is replaced just when it's empty or a picture, whatever links lead to it" (
+  seed: u64,
+  is_named_svg: Bool,
+  rest: List<u8>?,
+  links: Links,
+) with scenarios {
+  var rng = random.new(seed)
+  name = rng.choice(if is_named_svg { picture_names[..] } else { other_names[..] })
+    else panic("there are choices")
+
+  contents = concat([rng.choice(beginnings) else panic("there are choices"), rest else []])
+  source = noon_yard()
+  scenarios.run(main, autostart: false, files: [("scene", source.bytes), (name, contents)], () => {
+    main_host().run_function(() => {
+      file_details.make_symlink(system.any_path(name), "link.svg")
+      file_details.make_symlink("link.svg", "link")
+    })
+
+    given = [name, "link.svg", "link"][links]
+    outcome = run_command("scene {given}")
+    if is_named_svg or contents.is_empty() or contents.starts_with("<svg") {
+      expect outcome.exit_code == 0
+      expect read_file(name) is some(svg) and svg.ends_with("</svg>\n")
+    } else {
+      expect read_file_bytes(name) == contents
+      expect outcome.exit_code == 2 and outcome.stdout == "" and outcome.stderr.contains(given)
+    }
+  })
+}
+
+test "a file that isn't a picture is refused before the scene is looked at" with scenarios {
+  stderr = "sunlight: the animation would overwrite yard, which isn't a picture\n"
+  with_tool(() => {
+    expect run_command("bad yard") == CommandResult { exit_code: 2, stderr }
   })
 }
