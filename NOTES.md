@@ -20,6 +20,7 @@ None.
 12. A mirror is in place in every minute that it works.
 13. In each of its stowed minutes, the animation shows a mirror at the Stow turn that's printed.
 14. Apart from its two columns, the timetable is the same with `--stow` as without.
+15. A run never destroys a file that isn't a picture.
 
 ## Other rules
 - Without `--budget`, every mount is built. The timetable names the built mirrors that never work.
@@ -75,4 +76,5 @@ None.
   printed as 180.0°.
 - The animation loops from 20 minutes before sunrise to 20 after sunset, so it leaves out the stowed
   minutes of the night. A viewer that can't animate shows the brightest minute.
-- The SVG may replace any file but the scene.
+- A file that the SVG may not replace is reported before a bad scene. So is one that can't be read to
+  see whether it's a picture. A link is judged by the name and contents of the file that it leads to.

@@ -29,8 +29,12 @@ Light is a percentage of what the sun would bring if it shone squarely on the wh
 | `--for GOAL` | `minutes` | What the budget buys the most of: lit `minutes`, or `light`. It needs `--budget`. |
 | `--stow ANGLE` | none | Turn idle mirrors to face this way, from -360 to 360, as far as their limits allow. Both 270 and -90 are down. |
 
+The animation replaces a file only if that's empty, begins with `<svg` or has a name that ends in
+`.svg`, in either case of letters. It never replaces the scene. It can also go to a pipe, a device or
+/dev/stdout.
+
 It exits with 1 for a bad scene or a budget that it refuses, 2 for a bad command line or a file that
-it can't read, and 3 if it can't write.
+it can't read or won't replace, and 3 if it can't write.
 
 ## Choosing mounts
 List every place where a mirror could go, even several alternatives for one spot. Give each a `cost`,

@@ -1,5 +1,6 @@
 // The command: reads a scene, plans its day, saves the animation and prints the timetable.
 import cli
+import file_details
 import io
 import system
 import ./angles { Bearing }
@@ -85,16 +86,43 @@ fn complain(exit_code: u8, message: Str) -> u8 {
   io.report(exit_code, "sunlight: {system.unquoted_line(message)}")
 }
 
+// The name is like /dev/stdout, so what's saved there is added to a stream, wherever that leads.
+fn is_standard_stream(path: Path) -> Bool {
+  file_details.metadata(path, follow: false)?.kind == :link
+    and (io.is_same_file(path, "/dev/stdout") or io.is_same_file(path, "/dev/stderr"))
+}
+
+// Returns false if saving there would destroy a file that isn't a picture.
+fn may_replace(path: Path) -> Bool {
+  found = io.stat(path) else return true
+  if found.kind != :file or found.size == 0 or is_standard_stream(path) { return true }
+
+  // A save follows links, so the name that counts is the file's own.
+  io.real_path(path).lower_ascii().ends_with(".svg")
+    or io.open(path).read_exact(0, 4) == "<svg".bytes
+}
+
+// Returns why the animation can't be saved where it was asked for, or none if it can.
+fn Options.objection(self) -> Text? {
+  {
+    if io.is_same_file(@scene.path(), @svg.path()) {
+      return "the animation would overwrite the scene"
+    }
+
+    if may_replace(@svg.path()) { return none }
+    "the animation would overwrite {@svg.text()}, which isn't a picture"
+  } catch e {
+    "{e}"
+  }
+}
+
+// No file is changed but the animation's, and then only if the latest look found no objection.
+claim never uses files except [files.read, io.save_or_print]
+claim before io.save_or_print(_, _) { last Options.objection(_) returned none }
+
 fn main() -> u8 {
   options = cli.read<Options>("sunlight") catch e { return cli.report(e) }
-  is_overwriting = io.is_same_file(options.scene.path(), options.svg.path()) catch e {
-    return complain(2, "{e}")
-  }
-
-  if is_overwriting {
-    return complain(2, "the animation would overwrite the scene")
-  }
-
+  if options.objection() is some(reason) { return complain(2, reason) }
   source = io.read(options.scene.path()) catch e { return complain(2, "{e}") }
   (section, price_table) = options.choose(source) catch e {
     return match e {
@@ -106,6 +134,9 @@ fn main() -> u8 {
   planned = day.plan(section, options.policy(), options.max_mirrors)
   stow = options.stow?.bearing()
   svg = picture.draw(section, planned, options.seconds, stow)
+
+  // Planning can take minutes, and a file may have been put there since.
+  if options.objection() is some(reason) { return complain(2, reason) }
   io.save_or_print(options.svg.path(), add => add(svg)) catch e { return complain(3, "{e}") }
   io.with_stdout(print => print(timetable.report(section, planned, stow) + price_table)) catch e {
     return complain(3, "the timetable is incomplete: {e}")
