@@ -891,3 +891,14 @@ test "a file that isn't a picture is refused before the scene is looked at" with
     expect run_command("bad yard") == CommandResult { exit_code: 2, stderr }
   })
 }
+
+test "a shutter or a flap that lies on the glass with no thickness is refused" with scenarios {
+  (name, outline) = each(
+    ("shutter", "[[0, 1.5], [0, 2], [0, 2.5]]"),
+    ("awning", "[[0, 2.2], [0, 2.6], [-0.5, 2.6], [0, 3], [0, 2.6]]"),
+  )
+
+  source = noon_yard(["\{\"name\": \"{name}\", \"outline\": {outline}}"])
+  message = "scene: {name} lies on the window with no thickness: draw it clear of the glass"
+  expect_command(source, each("", "--budget 1"), refused(message))
+}
