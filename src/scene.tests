@@ -1,4 +1,5 @@
 import random
+import ./beams
 import ./optics
 import ./samples { box, mirror, priced, proposed_yard, yard, yard_json }
 import ./sites { Layout, Site }
@@ -175,4 +176,50 @@ fn on_slope(slope: F64, y: Int, set_back: Int) -> Point {
 
 fn house_behind(face: [Point]) -> List<Point> {
   copy face + [Point { x: 10_000, y: face[face.size - 1].y }, Point { x: 10_000, y: face[0].y }]
+}
+
+const too_thin = "lies on the window with no thickness: draw it clear of the glass"
+
+test "a part with no thickness is refused on the glass, and anywhere else it stops the light" (
+  seed: u64,
+) {
+  drawn = sites.shuttered(seed)
+  if drawn.is_on_glass {
+    expect refusal(drawn.site.json()) == "b {too_thin}"
+    return
+  }
+
+  scene = drawn.site.scene()
+  for degrees in -180..180 by 15 {
+    beam = beams.trace(scene, [], degrees * angles.degree) else panic("direct sun needs no aiming")
+    expect beam.ribbons.all(ribbon => ribbon[0].misses(drawn.sheet))
+  }
+}
+
+test "it's refused on sloping glass too, where rounding moves its corners off the line" (
+  seed: u64,
+) {
+  var rng = random.new(seed)
+  (from, to) = (Point { x: 0, y: 0 }, Point { x: rng.between(-999, 999), y: 1000 })
+  (start, length) = (rng.float() * 0.9, if rng.chance(0.5) { 0.01 } else { 0.1 })
+  shutter = [0.0, 0.5, 1.0].map(share => Point.nearest(to.vector() * (start + share * length)))
+  site = Site {
+    buildings: [shutter],
+    room: [from, Point { x: 9000, y: 0 }, to],
+    window: Segment { from, to },
+    mounts: [],
+    sun: [(Time { minutes: 0 }, 1), (Time { minutes: 60 }, 179)],
+  }
+
+  expect refusal(site.json()) == "b {too_thin}"
+}
+
+test "so is a box with no width, or one that's on just a millimetre of the glass" {
+  shutter = each(box(0.0, 1.5, 0.0, 2.5), box(-0.0004, 1.5, 0.0, 2.5), box(0.0, 2.499, 0.0, 3.0))
+  expect refusal(yard_json([], [shutter])) == "box {too_thin}"
+}
+
+test "a thick shutter on the glass shades it, even if it's drawn in one outline with the house" {
+  joined = yard_json([]).replace("[0, 10]]", "[0, 10], [-0.1, 10], [-0.1, 2.2], [0, 2.2], [0, 9]]")
+  expect level_light(read(each(joined, yard_json([], [box(-0.1, 2.2, 0.0, 10.0)])))) == 698
 }

@@ -231,6 +231,39 @@ pub fn railed(seed: u64, most_mirrors: Int) -> Site {
   site
 }
 
+// `sheet` is a part of the site's last building that has no thickness.
+pub data Shuttered { site: Site, sheet: Segment, is_on_glass: Bool }
+
+// The sheet is in line with the window or just outside it, and may be beyond either of its ends.
+pub fn shuttered(seed: u64) -> Shuttered {
+  var rng = random.new(seed)
+  grid = Grid.random(edit rng)
+  var site = house(edit rng, grid)
+  (x, low) = (pick(edit rng, [0, 0, -1]), rng.between(-16, 10))
+  high = low + rng.between(2, 22)
+  (foot, head) = (grid.point(x, low), grid.point(x, high))
+  bare: List<Point> = [foot, grid.point(x, rng.between(low + 1, high - 1)), head]
+  bent: List<Point> = [foot, head, grid.point(x - 3, high), head]
+  awning = [grid.point(x - 5, high), grid.point(x - 5, high + 2), grid.point(x - 2, high)]
+  facade = grid.box(0, -20, 60, 40) + [grid.point(0, high)]
+  var corners = pick(edit rng, [
+    bare,
+    bent,
+    bare + awning + [head],
+    facade + [head, foot, head, grid.point(0, high)],
+  ])
+
+  if rng.chance(0.5) { corners.reverse() }
+  later = corners.split_off(rng.below(corners.size))
+  site.buildings.push(later + corners)
+  is_on_glass = List.filled_by(high - low, step => low + step).any(y => {
+    cell = Segment { from: grid.point(x, y), to: grid.point(x, y + 1) }
+    site.window.distance(cell.middle()) < 1e-6
+  })
+
+  Shuttered { site, sheet: Segment { from: foot, to: head }, is_on_glass }
+}
+
 pub type Layout = court | maze | huddle | railed
 
 pub fn generate(layout: Layout, seed: u64) -> Site {
