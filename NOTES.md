@@ -4,7 +4,7 @@
 None.
 
 ## Rules that must always hold
-1. Light never passes through a wall.
+1. Light never passes through a wall or a building, however thin, even on the glass.
 2. Light never reflects from a mirror's back.
 3. No mirror is turned past its limits, even to stow it.
 4. A working chain is kept until it fails, or another beats it by the chosen margin.
@@ -64,6 +64,8 @@ None.
   That's about 6 mm of glass for a corner of 10°, and 5 cm for one of 1°.
 - A scene is refused if the buildings' sides run within 1.5 mm of the glass, without being in line
   with it, for more than a fiftieth of the window and more than 5 mm.
+- In judging whether a part with no thickness lies on the glass, a side counts as in line with the
+  glass if both its ends are less than a millimetre off. That allows for rounding, if it slopes.
 - Places are within 10 km of the origin, and a mirror is at least 1 cm wide.
 - Without `--stow`, mirrors start the day at rest. An idle one stays put until 20 minutes before its
   next job, as it does with `--stow` between jobs that leave no stowed minute.

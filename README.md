@@ -92,7 +92,7 @@ with y upward. Angles are in degrees: 0 is to the right, 90 is up and 180 is to 
 | Field | What it holds |
 |-|-|
 | `title` | Optional. |
-| `buildings` | Each has a `name` and an `outline` of corners. They may overlap. Draw the ground as one. |
+| `buildings` | Each has a `name` and an `outline` of corners. They may overlap. Draw the ground as one. A part with no thickness shades like any other, but is refused if it lies along the glass. |
 | `room` | An outline, which is hollowed out of the buildings. |
 | `window` | Its two ends, on a side of the room that meets the open air. If it slopes, make them corners of the room and of one building. |
 | `mirrors` | Each has a `name`, a pivot `at`, a `width`, the way it `faces` at rest, how far it can `swivel` to either side, and a `reflectivity` (0.9 if left out). It needs a clear circle as wide as itself, and shades other beams wherever it can swing to. For `--budget`, it may have a whole `cost` from 1 to 1,000,000 (1 if left out), and be `required` (false if left out). |

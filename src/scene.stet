@@ -138,6 +138,7 @@ pub fn read_proposal(source: [u8], requires_all: Bool = false) -> Proposal {
 
   var buildings = List<Building>(), walls = outlines.walls(room, window)
   for entry in file.buildings {
+    entry.check_thickness(window)
     outline = outline_of(entry.name, entry.outline)
     walls.append(outlines.walls(outline, window))
     buildings.push(Building { name: entry.name, outline })
@@ -209,6 +210,14 @@ pub fn Scene.bounds(self) -> (Vec2<F64>, Vec2<F64>) {
 pub fn Scene.far(self) -> F64 {
   (low, high) = @bounds()
   3.0 * (high - low).length()
+}
+
+// The window is cut out of every outline, so it would let light through a part that's just a line.
+fn BuildingEntry.check_thickness(self, window: Segment) {
+  if outlines.is_flat_on(@outline.map(place => point_of(place)), window) {
+    advice = "draw it clear of the glass"
+    fail Invalid { message: "{@name} lies on the window with no thickness: {advice}" }
+  }
 }
 
 fn Scene.check_window(self) {
