@@ -14,12 +14,12 @@ import ./timetable
 // An attribute's values, and how far through the film each one starts.
 data Keys { times: List<F64>, values: List<Text> }
 
-fn between(text: Str, start: Str, end: Str) -> Str {
+pub fn between(text: Str, start: Str, end: Str) -> Str {
   (_, some(rest)) = text.cut_text(start) else panic("the SVG has each part that's looked for")
   rest.cut_text(end).0
 }
 
-fn number(text: Str) -> F64 { text.to_float() else panic("that's a number") }
+pub fn number(text: Str) -> F64 { text.to_float() else panic("that's a number") }
 
 // Reads the first animation in the text.
 fn keys_of(text: Str) -> Keys {
@@ -35,7 +35,7 @@ fn keys_of(text: Str) -> Keys {
 fn Keys.at(self, time: F64) -> Str { @values[@times.partition_point(start => start <= time) - 1] }
 
 // Returns the text that follows each of the marks.
-fn after_each(svg: Str, mark: Str) -> List<Str> { copy svg.split_text(mark).list()[1..] }
+pub fn after_each(svg: Str, mark: Str) -> List<Str> { copy svg.split_text(mark).list()[1..] }
 
 fn polygons(path: Str) -> List<List<Point>> {
   if path == "M0 0" { return [] }

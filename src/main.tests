@@ -902,3 +902,13 @@ test "a shutter or a flap that lies on the glass with no thickness is refused" w
   message = "scene: {name} lies on the window with no thickness: draw it clear of the glass"
   expect_command(source, each("", "--budget 1"), refused(message))
 }
+
+test "a hill that's too far away to be shown still hides the sunrise" with scenarios {
+  hill = `"buildings": [{"name": "hill", "outline": [[4000, 0], [5000, 500], [5000, 0]]},`
+  source = courtyard.replace(`"buildings": [`, hill)
+  scenarios.run(main, autostart: false, files: [("scene", source.bytes)], () => {
+    stdout = run_command("scene out").stdout
+    expect stdout.contains("\n06:01  06:27       26  dark                  no chain works\n")
+    expect stdout.contains("\n632 lit + 808 dark = 1440 minutes\n")
+  })
+}

@@ -1,3 +1,4 @@
+import ./frames { after_each, between, number }
 import ./handover { Policy }
 import ./samples { mirror, yard }
 
@@ -56,4 +57,68 @@ test "any scene can be drawn" (seed: u64) {
 test "the name of a mirror at the edge stays on the stage" {
   expect draw_yard("outermost")
     .contains("<text x='33' y='468' dy='4' text-anchor='middle'>outermost<")
+}
+
+const courtyard: Str = embed "../examples/courtyard.json"
+
+fn draw_day(scene: Scene) -> Text {
+  draw(scene, day.plan(scene, Policy { minimum: 20_000, margin: 1000 }, 8), 30.0)
+}
+
+// Reads a view back from the SVG's text.
+fn view_in(svg: Str, id: Str) -> View {
+  text = after_each(svg, "<clipPath id='{id}'>")[0]
+  [x, y] = between(text, ") translate(", ")").words().list() else panic("it's shifted both ways")
+  View {
+    top_left: -vec2(number(x), number(y)),
+    pixel: 1.0 / number(between(text, "scale(", " ")),
+    width: number(between(text, "width='", "'")),
+    height: number(between(text, "height='", "'")),
+  }
+}
+
+// Returns what's inside the group whose tag has this attribute, and the groups that it uses.
+fn group_in(svg: Str, attribute: Str) -> Text {
+  var text = "", depth = 1
+  for piece in after_each(svg, attribute)[0].split_text("</g>") {
+    text.add(piece)
+    depth += piece.count("<g ") - 1
+    if depth == 0 { break }
+  }
+
+  used = after_each(text, "<use href='#").map(rest => group_in(svg, "id='{rest.cut('\'').0}'"))
+  text + used.join("")
+}
+
+// Returns how many pixels wide the close-up's lines are, with its hatching and its mirrors.
+fn close_up_widths(svg: Str) -> List<F64> {
+  drawing = group_in(svg, between(group_in(svg, "url(#close-up)"), "<g ", ">"))
+  hatching = between(svg, "<pattern id='{between(drawing, "fill='url(#", ")")}'", "</pattern>")
+  widths = after_each(drawing, "stroke-width='")
+    + after_each(hatching, "height='")
+    + after_each(drawing, "<g transform='rotate(").map(glass => between(glass, " width='", "'"))
+
+  pixel = view_in(svg, "close-up").pixel
+  var found = widths.map(rest => (number(rest.cut('\'').0) / pixel).round_to(1)).sorted_by(x => x)
+  found.dedup()
+  found
+}
+
+test "a distant hill or tower leaves the courtyard large, and its close-up as fine as it was" {
+  outline =
+    each("[[4000, 0], [5000, 500], [5000, 0]]", "[[120, 0], [130, 0], [130, 60], [120, 60]]")
+  far = "\"buildings\": [\{\"name\": \"far\", \"outline\": {outline}},"
+  svg = draw_day(scene.read(courtyard.replace(`"buildings": [`, far)))
+
+  // It's 22.8 m from the room's floor to the top of the mast's mirror.
+  expect 22_800.0 / view_in(svg, "stage").pixel >= 620.0 / 3.0
+  expect close_up_widths(svg) == close_up_widths(draw_day(scene.read(courtyard)))
+}
+
+test "the example is shown whole, with a pane of about three pixels in its close-up" {
+  svg = draw_day(scene.read(courtyard))
+  stage = view_in(svg, "stage")
+  expect stage.place(vec2(-9000.0, -5000.0)) == vec2(0.0, 620.0)
+  expect stage.place(vec2(17_000.0, 19_400.0)) == vec2(586.0, 70.0) and stage.width == 586.0
+  expect close_up_widths(svg) == [1.6, 3.3, 8.2, 14.8]
 }
