@@ -1,6 +1,9 @@
+import random
 import ./frames { after_each, between, number }
 import ./handover { Policy }
+import ./plane { Point }
 import ./samples { mirror, yard }
+import ./sites { Layout, Mount, Site }
 
 fn draw_yard(name: Str) -> Text {
   scene = yard([mirror(name, -4.0, 2.0)])
@@ -121,4 +124,70 @@ test "the example is shown whole, with a pane of about three pixels in its close
   expect stage.place(vec2(-9000.0, -5000.0)) == vec2(0.0, 620.0)
   expect stage.place(vec2(17_000.0, 19_400.0)) == vec2(586.0, 70.0) and stage.width == 586.0
   expect close_up_widths(svg) == [1.6, 3.3, 8.2, 14.8]
+}
+
+// Adds a hill of any size, at any distance up to the scene's limits. It may have a mirror on top.
+fn with_hill(site: Site, seed: u64, has_mirror: Bool) -> Site {
+  var rng = random.new(seed)
+  loop {
+    [distance, width, height] = [7e6, 2e6, 2e6].map(
+      most => 1000.0 * (most / 1000.0).pow(rng.float())
+    ) else panic("there are three")
+
+    foot = angles.direction(rng.below(360) * angles.degree) * distance
+    corners = [vec2(-width, 0.0), vec2(width, 0.0), vec2(0.0, height)]
+    var hilly = copy site
+    hilly.buildings.push(corners.map(corner => Point.nearest(foot + corner)))
+    if has_mirror {
+      at = Point.nearest(foot + vec2(0.0, height + 1000.0))
+      hilly.mounts.push(Mount { at, width: 1000, faces: 0.0, swivel: 180.0, reflectivity: 0.9 })
+    }
+
+    if hilly.is_accepted() { return hilly }
+  }
+}
+
+// A view's corners are rounded off, with a radius of 8 pixels.
+fn View.holds(self, point: Vec2<F64>) -> Bool {
+  at = @place(point)
+  (at - at.max(vec2(8.0, 8.0)).min(vec2(@width - 8.0, @height - 8.0))).length() <= 8.0
+}
+
+test "the main view holds the room and the mirrors, and they span a third of it" (
+  layout: Layout,
+  seed: u64,
+  has_near_mirrors: Bool,
+  has_far_mirror: Bool,
+) {
+  var near = sites.generate(layout, seed)
+  if not has_near_mirrors { near.mounts.clear() }
+  site = with_hill(near, seed, has_far_mirror)
+  stage = view_in(draw_day(site.scene()), "stage")
+  for degrees in 0..180 by 15 {
+    tips = site.mounts.flat_map(mount => {
+      tip = angles.direction(degrees * angles.degree) * (F64(mount.width) / 2.0)
+      [-1.0, 1.0].map(side => mount.at.vector() + tip * side)
+    })
+
+    points = site.room.map(corner => corner.vector()) + tips
+    expect points.all(point => stage.holds(point))
+    expect points.any(one => points.any(other => {
+      span = (one - other) / stage.pixel
+      span.x >= stage.width / 3.0 or span.y >= stage.height / 3.0
+    }))
+  }
+}
+
+test "the close-up's lines are as fine with a hill as without, even if a mirror stands on it" (
+  layout: Layout,
+  seed: u64,
+  has_mirror: Bool,
+) {
+  site = sites.generate(layout, seed)
+  without = close_up_widths(draw_day(site.scene()))
+  hilly = close_up_widths(draw_day(with_hill(site, seed, has_mirror).scene()))
+
+  // The hill's mirror may be the first that there is to measure.
+  expect without.all(width => hilly.has(width))
+  expect hilly.all(width => [1.6, 3.3, 8.2, 14.8].has(width))
 }

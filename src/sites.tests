@@ -49,7 +49,7 @@ pub fn Site.scene(self) -> Scene {
   scene.read(@json()) catch e { panic("a bad site: {e.message}") }
 }
 
-fn Site.is_accepted(self) -> Bool {
+pub fn Site.is_accepted(self) -> Bool {
   _ = scene.read(@json()) catch _ { return false }
   true
 }
