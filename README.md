@@ -19,6 +19,9 @@ Open day.svg in a browser. The timetable has a row for each spell, and then each
 
 Light is a percentage of what the sun would bring if it shone squarely on the whole window.
 
+The picture's main view holds the room and every built mirror, and together they span at least a third
+of its width or its height. Buildings that don't fit are cut off or left out, and still cast shadows.
+
 | Option | Default | Meaning |
 |-|-|-|
 | `--margin PERCENT` | 10 | A rival takes over when it's at least this much brighter than the working chain. |

@@ -21,9 +21,29 @@ const close_up_height = 240.0
 // A window onto the scene. `top_left` is in its millimetres, and `pixel` is how many make a pixel.
 data View { top_left: Vec2<F64>, pixel: F64, width: F64, height: F64 }
 
-// Stands the whole scene on the bottom of the view, with some sky above it.
+// Shows the whole scene, unless the room and the mirrors would span less than a third of the view.
+// Then it shows them and what's near them.
 fn View.of_scene(scene: Scene) -> View {
-  (low, high) = scene.bounds()
+  (inner_low, inner_high) = scene.inner_bounds()
+  size = (inner_high - inner_low).max_abs_component()
+
+  // This keeps them out of the view's rounded corners, which could hide a whole courtyard.
+  rim = size / 40.0
+  var (low, high) = scene.bounds()
+  low = low.min(inner_low - vec2(rim, rim))
+  high.x = max(high.x, inner_high.x + rim)
+  whole = View.of_box(low, high)
+
+  // A mirror may be turned edge on, so only its pivot is sure to count.
+  (least, most) = outlines.bounds(scene.room + scene.mirrors.map(mirror => mirror.pivot))
+  span = (most - least) / whole.pixel
+  if span.x >= whole.width / 3.0 or span.y >= whole.height / 3.0 { return whole }
+  near = vec2(size, size) / 3.0
+  View.of_box(low.max(inner_low - near), high.min(inner_high + near))
+}
+
+// Stands the box on the bottom of the view, with some sky above it.
+fn View.of_box(low: Vec2<F64>, high: Vec2<F64>) -> View {
   size = high - low
   pixel = max(size.x / widest_stage, size.y / (stage_height - least_sky))
   width = max((size.x / pixel).floor(), narrowest_stage)

@@ -58,8 +58,8 @@ test "any scene can be drawn" (seed: u64) {
 }
 
 test "the name of a mirror at the edge stays on the stage" {
-  expect draw_yard("outermost")
-    .contains("<text x='33' y='468' dy='4' text-anchor='middle'>outermost<")
+  expect draw_yard("the outermost one")
+    .contains("<text x='63' y='468' dy='4' text-anchor='middle'>the outermost one<")
 }
 
 const courtyard: Str = embed "../examples/courtyard.json"

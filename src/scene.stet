@@ -190,13 +190,19 @@ pub fn Scene.inward(self) -> Vec2<F64> { plane.left_of(@window.vector()) / @wind
 
 // Returns the lower left and upper right corners of the box that holds everything.
 pub fn Scene.bounds(self) -> (Vec2<F64>, Vec2<F64>) {
-  var (low, high) = outlines.bounds(@room)
+  var (low, high) = @inner_bounds()
   for building in @buildings {
     (building_low, building_high) = outlines.bounds(building.outline)
     low = low.min(building_low)
     high = high.max(building_high)
   }
 
+  (low, high)
+}
+
+// The same for just the room and the mirrors.
+pub fn Scene.inner_bounds(self) -> (Vec2<F64>, Vec2<F64>) {
+  var (low, high) = outlines.bounds(@room)
   for mirror in @mirrors {
     reach = vec2(mirror.radius, mirror.radius)
     low = low.min(mirror.pivot.vector() - reach)
