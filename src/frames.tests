@@ -145,10 +145,11 @@ fn expect_frames(site: Site, policy: Policy, stow: Bearing? = none) {
   captions = after_each(svg, "<g opacity=")
     .map(part => (keys_of(part), between(part, "<text", "</text>").cut('>').1 else ""))
 
+  // The close-up has the same mirrors again.
   mirrors = after_each(svg, "class='mirror'")
   facings = mirrors.map(part => keys_of(part))
-  expect mirrors.size == site.mounts.size
-  for index, mount in site.mounts {
+  expect facings[..site.mounts.size] == facings[site.mounts.size..]
+  for index, mount in site.mounts + site.mounts {
     expect between(mirrors[index], "translate(", ")") == "{mount.at.x} {mount.at.y}"
     expect number(between(mirrors[index], "height='", "'")) == F64(mount.width)
   }

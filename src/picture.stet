@@ -17,6 +17,7 @@ const widest_stage = 780.0
 const narrowest_stage = 400.0
 const least_sky = 70.0
 const close_up_height = 240.0
+const close_up_line = 1.6431  // The main view's lines are a pixel wide.
 
 // A window onto the scene. `top_left` is in its millimetres, and `pixel` is how many make a pixel.
 data View { top_left: Vec2<F64>, pixel: F64, width: F64, height: F64 }
@@ -93,10 +94,12 @@ fn mirror_label(view: View, mirror: scene.Mirror) -> Html {
 
 pub fn draw(scene: Scene, planned: Day, seconds: F64, stow: Bearing? = none) -> Text {
   film = Film(planned, seconds)
-  view = View.of_scene(scene)
-  drawing: Html = "<g id='section'>{section.draw(scene, planned, film, view.pixel, stow)}</g>"
+  (view, room_view) = (View.of_scene(scene), View.of_room(scene))
+  (drawing, room_drawing) =
+    section.draw(scene, planned, film, stow, view.pixel, room_view.pixel * close_up_line)
+
   labels = scene.mirrors.map(mirror => mirror_label(view, mirror))
-  close_up = View.of_room(scene).show("close-up", 0.0, 116.0, "<use href='#section'/>", [])
+  close_up = room_view.show("close-up", 0.0, 116.0, room_drawing, [])
   ranked = dashboard.shares(planned)
   inner_width = view.width + gutter + panel_width
   chart_top = stage_top + stage_height + gutter

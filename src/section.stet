@@ -6,29 +6,62 @@ import vectors { vec2 }
 import ./angles { Bearing, Turn }
 import ./beams
 import ./day { Day, Slot }
-import ./film { Film }
+import ./film { Film, Track }
 import ./plane { Point, Segment }
 import ./scene { Mirror, Scene }
 import ./motion
 import ./shadows
 
-// `pixel` is how many millimetres a pixel of the picture spans, which sets the width of lines.
-pub fn draw(scene: Scene, planned: Day, film: Film, pixel: F64, stow: Bearing?) -> Html {
+// Returns a drawing for the main view and one for the close-up, which borrows the first one's
+// light. Each has its own width of line, in millimetres.
+pub fn draw(
+  scene: Scene,
+  planned: Day,
+  film: Film,
+  stow: Bearing?,
+  main_line: F64,
+  close_up_line: F64,
+) -> (Html, Html) {
   turns = List.filled_by(
     scene.mirrors.size,
     index => motion.turns(scene.mirrors[index].swivel, day.working_turns(planned, index), stow),
   )
 
+  facings = List.filled_by(turns.size, index => facing_of(scene.mirrors[index], turns[index], film))
+  outdoors: Html = "{draw_air(scene, planned, film, turns)}{draw_beams(planned, film)}"
+  main = Look {
+    line: main_line,
+    hatching: "masonry",
+    outdoors: "<g id='outdoors'>{outdoors}</g>",
+    indoors: "<g id='indoors'>{draw_room_light(scene, planned, film)}</g>",
+  }
+
+  close_up = Look {
+    line: close_up_line,
+    hatching: "close-masonry",
+    outdoors: "<use href='#outdoors'/>",
+    indoors: "<use href='#indoors'/>",
+  }
+
+  (main.draw(scene, facings), close_up.draw(scene, facings))
+}
+
+// What differs between the views: their lines, their pattern's id and their two layers of light.
+data Look { line: F64, hatching: Literal, outdoors: Html, indoors: Html }
+
+fn Look.draw(self, scene: Scene, facings: [Track]) -> Html {
   mirrors = List.filled_by(
-    scene.mirrors.size,
-    index => draw_mirror(scene, scene.mirrors[index], turns[index], film, pixel),
+    facings.size,
+    index => draw_mirror(scene, scene.mirrors[index], facings[index], @line),
   )
 
+  (from, to) = (scene.window.from, scene.window.to)
   """
-    {draw_air(scene, planned, film, turns)}
-    {draw_beams(planned, film)}
-    {draw_buildings(scene, pixel)}
-    {draw_room(scene, planned, film, pixel)}
+    {@outdoors}
+    {draw_buildings(scene, @line, @hatching)}
+    <path d='{path_data([scene.room])}' fill='#07080d' stroke='#9a94a3' stroke-width='{@line.round_to(2)}'/>
+    {@indoors}
+    <path d='M{from.x} {from.y} {to.x} {to.y}' stroke='#bff3ff' stroke-width='{(@line * 2.0).round_to(2)}'/>
     {mirrors}
     """
 }
@@ -114,21 +147,21 @@ fn legs_of(slot: Slot, parity: Int) -> List<List<Point>> {
   polygons
 }
 
-fn draw_buildings(scene: Scene, pixel: F64) -> Html {
+fn draw_buildings(scene: Scene, line: F64, hatching: Literal) -> Html {
   shapes: List<Html> = scene.buildings.map(
     building => "<path d='{path_data([building.outline])}'><title>{building.name}</title></path>"
   )
 
-  tile = (pixel * 9.0).round_to(2)
+  tile = (line * 9.0).round_to(2)
   """
-    <pattern id='masonry' width='{tile}' height='{tile}' patternUnits='userSpaceOnUse' patternTransform='rotate(45)'>
-      <rect width='{tile}' height='{tile}' fill='#3d3a42'/><rect width='{tile}' height='{pixel.round_to(2)}' fill='#4c4852'/>
+    <pattern id='{hatching}' width='{tile}' height='{tile}' patternUnits='userSpaceOnUse' patternTransform='rotate(45)'>
+      <rect width='{tile}' height='{tile}' fill='#3d3a42'/><rect width='{tile}' height='{line.round_to(2)}' fill='#4c4852'/>
     </pattern>
-    <g fill='url(#masonry)' fill-rule='evenodd' stroke='#9a94a3' stroke-width='{pixel.round_to(2)}'>{shapes}</g>
+    <g fill='url(#{hatching})' fill-rule='evenodd' stroke='#9a94a3' stroke-width='{line.round_to(2)}'>{shapes}</g>
     """
 }
 
-fn draw_room(scene: Scene, planned: Day, film: Film, pixel: F64) -> Html {
+fn draw_room_light(scene: Scene, planned: Day, film: Film) -> Html {
   glow = film.track(:opacity, minute => {
     light = F64(planned[minute].duty?.light else 0) / 1e6
     "{(light.sqrt() * 0.95).round_to(2)}"
@@ -146,14 +179,10 @@ fn draw_room(scene: Scene, planned: Day, film: Film, pixel: F64) -> Html {
     path_data(shadows.indoors(scene, beam))
   })
 
-  room = path_data([scene.room])
-  (from, to) = (scene.window.from, scene.window.to)
   """
-    <path d='{room}' fill='#07080d' stroke='#9a94a3' stroke-width='{pixel.round_to(2)}'/>
-    <path d='{room}' fill='#ffab3d' opacity='{glow.still}'>{glow.motion}</path>
+    <path d='{path_data([scene.room])}' fill='#ffab3d' opacity='{glow.still}'>{glow.motion}</path>
     <path class='indoors' d='{direct.still}' fill='#ffe9a8' opacity='.35'>{direct.motion}</path>
     <path class='indoors' d='{relayed.still}' fill='#fff3bd' opacity='.9'>{relayed.motion}</path>
-    <path d='M{from.x} {from.y} {to.x} {to.y}' stroke='#bff3ff' stroke-width='{(pixel * 2.0).round_to(2)}'/>
     """
 }
 
@@ -166,14 +195,16 @@ fn bracket(scene: Scene, mirror: Mirror) -> Point {
   if is_near { Point.nearest(wall.nearest(pivot) - pivot) } else { Point { x: 0, y: 0 } }
 }
 
-// A bracket, a fan that shows the limits, and the glass with its dark back.
-fn draw_mirror(scene: Scene, mirror: Mirror, turns: [Turn], film: Film, pixel: F64) -> Html {
-  // Rounding this could draw the mirror past a limit.
-  facing = film.track(
+// Rounding this could draw the mirror past a limit.
+fn facing_of(mirror: Mirror, turns: [Turn], film: Film) -> Track {
+  film.track(
     :rotation,
     minute => "{angles.in_degrees(mirror.swivel.rest + turns[minute]).without_exponent()}",
   )
+}
 
+// A bracket, a fan that shows the limits, and the glass with its dark back.
+fn draw_mirror(scene: Scene, mirror: Mirror, facing: Track, line: F64) -> Html {
   anchor = bracket(scene, mirror)
   fan = List.filled_by(
     25,
@@ -182,7 +213,7 @@ fn draw_mirror(scene: Scene, mirror: Mirror, turns: [Turn], film: Film, pixel: F
     ),
   )
 
-  unit = pixel.round_to(2)
+  unit = line.round_to(2)
   (radius, width) = (mirror.radius, mirror.radius * 2.0)
   """
     <g class='mirror' transform='translate({mirror.pivot.x} {mirror.pivot.y})'>
