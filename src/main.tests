@@ -912,3 +912,39 @@ test "a hill that's too far away to be shown still hides the sunrise" with scena
     expect stdout.contains("\n632 lit + 808 dark = 1440 minutes\n")
   })
 }
+
+// Returns the timetable's spells, and fails if they take more than five seconds to plan.
+fn ring_spells(count: Size, max_mirrors: Int) -> Text {
+  section = samples.yard(samples.ring_mirrors(count), samples.shaft_buildings())
+  planned = tasks.isolated(
+    tasks.Limits { cpu: :total(5s) },
+    () => day.plan(section, Policy { minimum: 20_000, margin: 1000 }, max_mirrors),
+  )
+
+  timetable.report(section, planned).split_text("\n\n").list()[1]
+}
+
+test "54 mirrors that never light the room don't hold up the search" {
+  expected = """
+    From   To     Minutes  Room  Light  Chain           Handover
+    00:00  06:01      361  dark         night
+    06:01  18:00      719  dark         no chain works
+    18:00  24:00      360  dark         night
+    """
+
+  expect ring_spells(50, max_mirrors: 8) == expected
+}
+
+test "nor do 20 that seldom light it, with chains of up to ten" {
+  expected = """
+    From   To     Minutes  Room  Light         Chain           Handover
+    00:00  06:01      361  dark                night
+    06:01  12:24      383  dark                no chain works
+    12:24  12:29        5  lit   2.3% to 6.3%  B → C → A
+    12:29  12:30        1  lit   3.0%          B               brighter by the margin
+    12:30  18:00      330  dark                no chain works
+    18:00  24:00      360  dark                night
+    """
+
+  expect ring_spells(16, max_mirrors: 10) == expected
+}

@@ -1,4 +1,5 @@
 // Small scenes for the tests, whose answers can be worked out by hand.
+import math { pi }
 import random
 import ./scene { Proposal, Scene }
 
@@ -90,4 +91,32 @@ pub fn crowded_yard(seed: u64) -> Scene {
   }
 
   yard(mirrors)
+}
+
+// A ring of mirrors stands over a roof, and `top` can send their light down a shaft to A. From there
+// it could only reach the window by way of B, C and then A again, which no chain can do.
+pub fn ring_mirrors(count: Size) -> List<Text> {
+  ring = List.filled_by(count, i => {
+    angle = pi * (F64(i) + 0.5) / F64(count)
+    (x, y) = (-6.0 + 14.0 * angle.cos(), 12.0 + 14.0 * angle.sin())
+    mirror("t{i}", x.round_to(2), y.round_to(2), width: 0.7)
+  })
+
+  ring + [
+    mirror("top", -6.0, 19.0),
+    mirror("A", -6.0, 2.0, faces: 0, swivel: 22, width: 1.4),
+    mirror("B", -4.5, -2.0, faces: 65, swivel: 6, width: 1.4),
+    mirror("C", -1.5, -0.5, faces: 180, swivel: 10, width: 1.4),
+  ]
+}
+
+// These close the yard in, but for a shaft that's 80 cm wide at x = -6.
+pub fn shaft_buildings() -> List<Text> {
+  [
+    box(0.0, -4.0, 8.0, 0.0),
+    box(-14.0, -5.0, 8.0, -4.0),
+    box(-14.0, -4.0, -8.0, 4.0),
+    box(-14.0, 4.0, -6.4, 10.0),
+    box(-5.6, 4.0, 0.0, 10.0),
+  ]
 }
