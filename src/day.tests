@@ -88,9 +88,9 @@ test "the generated sites are lit through every kind of window, and by chains of
 }
 
 // Fails if that takes more than a few seconds.
-fn plan_quickly(scene: Scene) -> Day {
+fn plan_quickly(scene: Scene, most: Int = 8) -> Day {
   limits = tasks.Limits { cpu: :total(5s) }
-  tasks.isolated(limits, () => plan(scene, Policy { minimum: 20_000, margin: 1000 }, 8))
+  tasks.isolated(limits, () => plan(scene, Policy { minimum: 20_000, margin: 1000 }, most))
 }
 
 test "a few wires across the yard don't hold up the search" {
@@ -105,6 +105,13 @@ test "a few wires across the yard don't hold up the search" {
 
 test "a day is planned in seconds, however the beams are cut up" (seed: u64) {
   expect plan_quickly(sites.railed(seed, most_mirrors: 40).scene()).size == minutes_per_day
+}
+
+type Long = Int where 8 <= it <= 30
+
+test "or however many ways to the window come back to a mirror" (seed: u64, most: Long) {
+  scene = samples.cellar(seed, most_in_ring: 30, most_added: 12)
+  expect plan_quickly(scene, most).size == minutes_per_day
 }
 
 // A model of the whole day, written from NOTES.md. It has no search and no Policy.

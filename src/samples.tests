@@ -120,3 +120,23 @@ pub fn shaft_buildings() -> List<Text> {
     box(-5.6, 4.0, 0.0, 10.0),
   ]
 }
+
+// The ring and its shaft, with up to `most_added` more mirrors anywhere in the cellar below, and all
+// in any order. The brightest ways to the window often come back to one mirror or to several.
+pub fn cellar(seed: u64, most_in_ring: Int, most_added: Int) -> Scene {
+  var rng = random.new(seed), buildings = shaft_buildings()
+  var mirrors = ring_mirrors(rng.between(most_in_ring / 3, most_in_ring))
+
+  // With this sill, only A can see the window.
+  if rng.chance(0.5) { buildings.push(box(-3.0, 1.3, 0.0, 1.4)) }
+  for _ in 0..rng.between(0, most_added) {
+    (x, y) = (F64(rng.between(-75, -5)) / 10.0, F64(rng.between(-35, 5)) / 10.0)
+    swivel = rng.choice([10, 60, 180]) else panic("there are choices")
+    more = mirrors + [mirror("m{mirrors.size}", x, y, faces: rng.below(360), swivel)]
+    _ = scene.read(yard_json(more, buildings)) catch _ { continue }
+    mirrors = more
+  }
+
+  rng.shuffle(edit mirrors)
+  yard(mirrors, buildings)
+}
