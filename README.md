@@ -26,7 +26,7 @@ of its width or its height. Buildings that don't fit are cut off or left out, an
 |-|-|-|
 | `--margin PERCENT` | 10 | A rival takes over when it's at least this much brighter than the working chain. |
 | `--min-light PERCENT` | 2 | A chain works if it brings at least this much light. |
-| `--max-mirrors N` | 8 | The longest chain. Longer ones aren't tried, even when "no chain works". Raising it can be very slow with 25 or more near-perfect mirrors. |
+| `--max-mirrors N` | 8 | The longest chain. Longer ones aren't tried, even when "no chain works". Raising it [can be slow](#what-can-be-slow). |
 | `--seconds N` | 40 | How long the animation takes. |
 | `--budget N` | none | Build only the best mounts that cost at most N in all, from 0 to 1,000,000,000. Without it, every mount is built. |
 | `--for GOAL` | `minutes` | What the budget buys the most of: lit `minutes`, or `light`. It needs `--budget`. |
@@ -100,6 +100,19 @@ with y upward. Angles are in degrees: 0 is to the right, 90 is up and 180 is to 
 | `window` | Its two ends, on a side of the room that meets the open air. If it slopes, make them corners of the room and of one building. |
 | `mirrors` | Each has a `name`, a pivot `at`, a `width`, the way it `faces` at rest, how far it can `swivel` to either side, and a `reflectivity` (0.9 if left out). It needs a clear circle as wide as itself, and shades other beams wherever it can swing to. For `--budget`, it may have a whole `cost` from 1 to 1,000,000 (1 if left out), and be `required` (false if left out). |
 | `sun` | Two or more of `time` and `angle`, in order. The sun moves evenly between them. |
+
+## What can be slow
+The search never settles for less than the best chain, so no time is guaranteed. Up to 60 mirrors
+with the default options usually take under a second, whether or not any chain works. These take longer:
+- **A raised `--max-mirrors`, with dozens of mirrors that can pass light to and fro.** A chain can't
+  come back to a mirror. That's quickly allowed for if the best ways would come back to just a few,
+  but each further one can double the work. With `--max-mirrors` at 20 or more, ordinary mirrors have
+  taken a few seconds, and near-perfect ones (0.98 or more) can take minutes or much longer.
+- **Rails, slats or wires that cut the beams into many strips.** A few hundred take a second or two,
+  and even a few dozen make long chains several times slower to search.
+- **Hundreds of mirrors.** Twice as many take up to eight times as long. A row of 1,000 takes about
+  20 seconds.
+- **A budget,** which plans the day again for every design.
 
 ## What's proved
 These rules are proved of the planning. Reading the scene and the options, and printing and drawing

@@ -1,19 +1,20 @@
 // The most light that could get from each leg to the window, which tells the search where not to
 // look. A prospect that promises too much only costs time, but none may promise too little.
 //
-// Only a chain's first leg follows the sun, so these are worked out once, backward from the window.
+// Only a chain's first leg follows the sun, so a survey, backward from the window, serves all day.
 import ./chains { Legs, Light, gain_of, light_of }
 import ./lanes { Lanes }
 import ./optics
 import ./scene { Scene }
 
 // Covers some ways to the window that start down one leg, and use this many mirrors. They may come
-// back to a mirror, though no chain can.
+// back to a mirror, though no chain can, unless it's one that the survey was told to watch.
 pub data Prospect {
   mirrors: Size,
-  open: Lanes,  // No other strips of the leg get there.
-  gain: F64,    // They keep no more than this share of their brightness.
-  worth: F64,   // No one way brings more than this many millimetres of full sun.
+  open: Lanes,       // No other strips of the leg get there.
+  gain: F64,         // They keep no more than this share of their brightness.
+  worth: F64,        // No one way brings more than this many millimetres of full sun.
+  uses: List<Size>,  // The watched mirrors that each of them meets, in the scene's order.
 }
 
 // For each of the Legs, with the fewest mirrors first.
@@ -29,8 +30,16 @@ pub fn Prospect.light(self, scene: Scene, before: [Size], width: Int) -> Light {
   light_of(scene, min(most, F64(width) * gain_of(scene, before, later: @gain)))
 }
 
+// Returns false if its ways are known to come back to one of the mirrors `before`.
+pub fn Prospect.can_follow(self, before: [Size]) -> Bool {
+  not @uses.any(mirror => before.has(mirror))
+}
+
 fn Prospect.outdoes(self, other: Prospect) -> Bool {
-  @gain >= other.gain and @worth >= other.worth and @open.covers(other.open)
+  @gain >= other.gain
+    and @worth >= other.worth
+    and @uses.all(mirror => other.uses.has(mirror))
+    and @open.covers(other.open)
 }
 
 fn Prospect.absorb(edit self, other: Prospect) {
@@ -44,31 +53,42 @@ fn Prospect.fed(self, caught: Lanes, reflectivity: F64) -> Prospect {
   open = caught.overlap(@open.flipped())
   gain = @gain * reflectivity
   worth = min(@worth * reflectivity, F64(open.width()) * gain)
-  Prospect { mirrors: @mirrors + 1, open, gain, worth }
+  Prospect { mirrors: @mirrors + 1, open, gain, worth, uses: @uses }
 }
 
-// Leaves out the ways that have more mirrors than `longest`, or couldn't bring `minimum`.
+fn Prospect.note_use(edit self, mirror: Size, watched: [Size]) {
+  if watched.has(mirror) {
+    @uses.insert(@uses.partition_point(used => used < mirror), mirror)
+  }
+}
+
+// Leaves out the ways that have more mirrors than `longest`, couldn't bring `minimum`, or come back
+// to a `watched` mirror. Watching one more can double the work, so few should be watched.
 //
 // Each rail or slat cuts different strips out of each way to the window, so that hardly any outdoes
-// another. A leg keeps `most_apart` prospects for each length of chain, and lumps the rest in.
+// another. A leg keeps `most_apart` prospects for each length of chain and set of watched mirrors,
+// and lumps the rest in.
 pub fn survey(
   scene: Scene,
   legs: Legs,
   longest: Int,
   minimum: Light,
+  watched: [Size],
   most_apart: Size = 32,
 ) -> Prospects {
   count = scene.mirrors.size
   var found = List.filled(count, List.filled(count, List<Prospect>())), round = Round()
   for last, mirror in scene.mirrors {
     (open, gain) = (legs[last][last].open, mirror.reflectivity)
-    round[(last, last)] = [Prospect { mirrors: 1, open, gain, worth: F64(open.width()) * gain }]
+    var ending = Prospect { mirrors: 1, open, gain, worth: F64(open.width()) * gain, uses: [] }
+    ending.note_use(last, watched)
+    round[(last, last)] = [ending]
   }
 
   for length in 1..=longest {
     for (from, to), rivals in round { found[from][to].extend(rivals) }
     if length == longest { break }
-    round = next_round(scene, legs, round, found, minimum)
+    round = next_round(scene, legs, round, found, minimum, watched)
     for _, edit rivals in round { condense(edit rivals, most_apart) }
   }
 
@@ -76,7 +96,14 @@ pub fn survey(
 }
 
 // Feeds each prospect from one more mirror, and keeps those that nothing as short outdoes.
-fn next_round(scene: Scene, legs: Legs, round: Round, found: Prospects, minimum: Light) -> Round {
+fn next_round(
+  scene: Scene,
+  legs: Legs,
+  round: Round,
+  found: Prospects,
+  minimum: Light,
+  watched: [Size],
+) -> Round {
   var longer = Round()
   for (from, to), rivals in round {
     for previous, mirror in scene.mirrors {
@@ -85,8 +112,10 @@ fn next_round(scene: Scene, legs: Legs, round: Round, found: Prospects, minimum:
       bounce = optics.bounce(scene.mirrors[from], arriving, legs[from][to]) else continue
       caught = arriving.open.overlap(bounce.caught)
       for prospect in rivals {
-        fed = prospect.fed(caught, mirror.reflectivity)
+        if prospect.uses.has(previous) { continue }
+        var fed = prospect.fed(caught, mirror.reflectivity)
         if fed.light(scene, [], fed.open.width()) < minimum { continue }
+        fed.note_use(previous, watched)
         if found[previous][from].any(shorter => shorter.outdoes(fed)) { continue }
         admit(edit longer.get_or_insert((previous, from), []), fed)
       }
@@ -104,6 +133,12 @@ fn admit(edit rivals: List<Prospect>, take prospect: Prospect) {
 
 fn condense(edit rivals: List<Prospect>, most_apart: Size) {
   if rivals.size <= most_apart { return }
-  rivals.sort_by(rival => -rival.worth)
-  for dimmer in rivals.split_off(most_apart) { rivals[most_apart - 1].absorb(dimmer) }
+  rivals.sort_by(rival => (rival.uses[..], -rival.worth))
+  for rival in take rivals.split_off(most_apart) {
+    if rivals[rivals.size - most_apart].uses == rival.uses {
+      rivals[rivals.size - 1].absorb(rival)
+    } else {
+      rivals.push(rival)
+    }
+  }
 }

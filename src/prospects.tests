@@ -1,5 +1,7 @@
+import random
 import ./angles
 import ./offers
+import ./samples
 import ./sites { Layout }
 
 type Degrees = Int where 1 <= it <= 179
@@ -12,10 +14,29 @@ test "at each leg of each chain, some prospect promises its light, however they'
   degrees: Degrees,
   most_apart: Few,
 ) {
-  scene = sites.generate(layout, seed).scene()
+  expect_promises(sites.generate(layout, seed).scene(), degrees, [], most_apart)
+}
+
+test "and whichever mirrors are watched" (
+  layout: Layout,
+  seed: u64,
+  degrees: Degrees,
+  most_apart: Few,
+) {
+  var rng = random.new(seed)
+  for scene in [
+    sites.generate(layout, seed).scene(),
+    samples.cellar(seed, most_in_ring: 2, most_added: 8),
+  ] {
+    positions: List<Size> = List.filled_by(scene.mirrors.size, index => index)
+    expect_promises(scene, degrees, positions.filter(_ => rng.chance(0.5)), most_apart)
+  }
+}
+
+fn expect_promises(scene: Scene, degrees: Degrees, watched: [Size], most_apart: Few) {
   sun = degrees * angles.degree
   legs = chains.legs_of(scene)
-  surveyed = survey(scene, legs, longest: 7, minimum: 1000, most_apart)
+  surveyed = survey(scene, legs, longest: 7, minimum: 1000, watched, most_apart)
   for offer in offers.all_offers(scene, sun, most: 7) {
     chain = offer.chain
     if chain.is_empty() or offer.light < 1000 { continue }
@@ -26,6 +47,7 @@ test "at each leg of each chain, some prospect promises its light, however they'
       expect surveyed[from][to].any(prospect => {
         width = leg.open.overlap(prospect.open).width()
         prospect.mirrors <= chain.size - at
+          and prospect.can_follow(chain[..at])
           and prospect.light(scene, chain[..at], width) >= offer.light
       })
     }

@@ -93,8 +93,8 @@ pub fn crowded_yard(seed: u64) -> Scene {
   yard(mirrors)
 }
 
-// A ring of mirrors stands over a roof, and `top` can send their light down a shaft to A. From there
-// it could only reach the window by way of B, C and then A again, which no chain can do.
+// A ring of mirrors stands over a roof, and `top` can send their light down a shaft to A. From
+// there it could only reach the window by way of B, C and then A again, which no chain can do.
 pub fn ring_mirrors(count: Size) -> List<Text> {
   ring = List.filled_by(count, i => {
     angle = pi * (F64(i) + 0.5) / F64(count)
@@ -121,8 +121,8 @@ pub fn shaft_buildings() -> List<Text> {
   ]
 }
 
-// The ring and its shaft, with up to `most_added` more mirrors anywhere in the cellar below, and all
-// in any order. The brightest ways to the window often come back to one mirror or to several.
+// The ring and its shaft, with up to `most_added` more mirrors anywhere in the cellar below, and
+// all in any order. The brightest ways to the window often come back to one mirror or to several.
 pub fn cellar(seed: u64, most_in_ring: Int, most_added: Int) -> Scene {
   var rng = random.new(seed), buildings = shaft_buildings()
   var mirrors = ring_mirrors(rng.between(most_in_ring / 3, most_in_ring))

@@ -1,5 +1,9 @@
 // Finds the brightest chain for each sun. It follows the light forward from mirror to mirror, and
 // gives up on a chain as soon as its prospects show that no way of finishing it could win.
+//
+// A prospect may count on coming back to a mirror, and then it leads the search down ever more
+// chains that can't be finished. Once that has cost about as much as a survey, the search stops,
+// and surveys again with a watch on the mirror that was most to blame.
 import ./angles { Bearing }
 import ./chains { Chain, Legs, Light, Network, Sunbeams }
 import ./optics { Leg }
@@ -31,6 +35,25 @@ data Hope { light: Light, mirrors: Size }
 // As in Legs, `next` is the same mirror again for the step to the window.
 data Step { next: Size, leaving: Leg, hope: Hope }
 
+// For each mirror, how often the likeliest way on came back to it. The search stops once it has no
+// `patience` left for more.
+data Letdowns { by_mirror: List<Int>, patience: Int }
+
+// It takes about as long to find a chain's next steps as to feed a prospect from each mirror.
+fn Letdowns.new(surveyed: Prospects) -> Letdowns {
+  Letdowns {
+    by_mirror: List.filled(surveyed.size, 0),
+    patience: surveyed.sum(from => from.sum(ahead => ahead.size)),
+  }
+}
+
+fn Letdowns.blame(edit self, mirror: Size) {
+  @by_mirror[mirror] += 1
+  @patience -= 1
+}
+
+fn Letdowns.are_too_many(self) -> Bool { @patience < 0 }
+
 // Finds chains of up to `max_mirrors` different mirrors. For each of `suns`, the brightest chain
 // there is will be among them, if it brings at least `minimum`. If several tie, the one that should
 // get the job will be, and will come before the others.
@@ -39,12 +62,21 @@ pub fn network(scene: Scene, suns: [Bearing], max_mirrors: Int, minimum: Light) 
 
   legs = chains.legs_of(scene)
   longest = min(max_mirrors, scene.mirrors.size)
-  surveyed = prospects.survey(scene, legs, longest, minimum)
-  var routes: List<Chain> = [[]], latest = Chain()
+  var watched = List<Size>()
+  var surveyed = prospects.survey(scene, legs, longest, minimum, watched)
+  var letdowns = Letdowns(surveyed), routes: List<Chain> = [[]], latest = Chain()
   for sun in suns {
-    search = Search { scene, legs, prospects: surveyed, sunbeams: Sunbeams(scene, sun), longest }
+    loop {
+      search = Search { scene, legs, prospects: surveyed, sunbeams: Sunbeams(scene, sun), longest }
+      latest = search.brightest(minimum, guess: latest, edit letdowns)
+      if not letdowns.are_too_many() { break }
 
-    latest = search.brightest(minimum, guess: latest)
+      // No step comes back to a watched mirror, so this is a new one each time.
+      watched.push(letdowns.by_mirror.find_max_by(count => count) else panic("one was blamed"))
+      surveyed = prospects.survey(scene, legs, longest, minimum, watched)
+      letdowns = Letdowns(surveyed)
+    }
+
     if not routes.has(latest) { routes.push(latest) }
   }
 
@@ -52,8 +84,9 @@ pub fn network(scene: Scene, suns: [Bearing], max_mirrors: Int, minimum: Light) 
   Network { legs, routes }
 }
 
-// Returns direct sun if no chain works. A good `guess` ends most other chains early.
-fn Search.brightest(self, minimum: Light, guess: Chain) -> Chain {
+// Returns direct sun if no chain works. A good `guess` ends most other chains early. If it meets
+// too many letdowns, it only returns the best so far.
+fn Search.brightest(self, minimum: Light, guess: Chain, edit letdowns: Letdowns) -> Chain {
   proved require uses_each_once(guess)
 
   claim uses_each_once(result)
@@ -61,7 +94,7 @@ fn Search.brightest(self, minimum: Light, guess: Chain) -> Chain {
   var best = Best { light: minimum - 1, chain: [] }
   @consider([], edit best)
   @consider(guess, edit best)
-  for first, sunbeam in @sunbeams.to_mirrors { @follow([first], sunbeam, edit best) }
+  for first, sunbeam in @sunbeams.to_mirrors { @follow([first], sunbeam, edit best, edit letdowns) }
   best.chain
 }
 
@@ -78,17 +111,24 @@ fn Search.consider(self, chain: Chain, edit best: Best) {
 }
 
 // Tries the chains that begin with `start`. `arriving` has the light that gets to its last mirror.
-fn Search.follow(self, start: Chain, arriving: Leg, edit best: Best) {
+fn Search.follow(self, start: Chain, arriving: Leg, edit best: Best, edit letdowns: Letdowns) {
   proved require uses_each_once(start), uses_each_once(best.chain)
 
   claim uses_each_once(best.chain)
 
-  for step in @steps(start, arriving, best.light) {
-    longer = copy start + [step.next]
+  for rank, step in @steps(start, arriving, best.light) {
+    if letdowns.are_too_many() { return }
     if step.next == start.last() {
       @consider(start, edit best)
-    } else if not start.has(step.next) and best.could_lose_to(longer, step.hope) {
-      @follow(longer, step.leaving, edit best)
+      continue
+    }
+
+    longer = copy start + [step.next]
+    if not best.could_lose_to(longer, step.hope) { continue }
+    if not start.has(step.next) {
+      @follow(longer, step.leaving, edit best, edit letdowns)
+    } else if rank == 0 {
+      letdowns.blame(step.next)
     }
   }
 }
@@ -107,6 +147,7 @@ fn Search.steps(self, start: Chain, arriving: Leg, needed: Int) -> List<Step> {
     for prospect in ahead {
       mirrors = before.size + prospect.mirrors
       if mirrors > @longest { break }
+      if not prospect.can_follow(before) { continue }
       light = prospect.light(@scene, before, leaving.open.overlap(prospect.open).width())
       if light > hope.light { hope = Hope { light, mirrors } }
     }

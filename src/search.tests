@@ -1,3 +1,4 @@
+import ./offers
 import ./optics { Target }
 import ./samples { box, mirror, random_yard, yard }
 
@@ -75,4 +76,15 @@ test "the search finds as much light as trying every chain does" (
   expect found.all(pair => Set.of(pair.0).size == pair.0.size <= most)
   for (chain, light) in found { expect light == slow_light(scene, sun, chain) }
   expect (found.map(pair => pair.1).max() else 0) == slow_best(scene, sun, [], most)
+}
+
+// Most of these scenes make the search stop partway, and survey again.
+test "each sun's best chain is found, even where better ways come back to a mirror" (seed: u64) {
+  scene = samples.cellar(seed, most_in_ring: 2, most_added: 8)
+  suns: List<Bearing> = List.filled_by(89, step => (step + 1) * 2 * angles.degree)
+  found = network(scene, suns, max_mirrors: 8, minimum: 1)
+  for sun in suns {
+    best = offers.all_offers(scene, sun, most: 8)[0]
+    expect best.light == 0 or found.routes.has(best.chain)
+  }
 }
