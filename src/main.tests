@@ -948,3 +948,10 @@ test "nor do 20 that seldom light it, with chains of up to ten" {
 
   expect ring_spells(16, max_mirrors: 10) == expected
 }
+
+test "the timetable prints Hebrew names just as they're given" with scenarios {
+  source = courtyard.replace("eave", "מרזב").replace("relay", "ממסר").replace("yard", "חצר")
+  scenarios.run(main, autostart: false, files: [("scene", source.bytes)], () => {
+    expect run_command("scene out").stdout.contains("45.3%  מרזב → ממסר → חצר  ")
+  })
+}

@@ -1,4 +1,5 @@
 import random
+import unicode
 import ./frames { after_each, between, number }
 import ./handover { Policy }
 import ./plane { Point }
@@ -190,4 +191,60 @@ test "the close-up's lines are as fine with a hill as without, even if a mirror 
   // The hill's mirror may be the first that there is to measure.
   expect without.all(width => hilly.has(width))
   expect hilly.all(width => [1.6, 3.3, 8.2, 14.8].has(width))
+}
+
+// Returns whether a letter is written from right to left, or none for anything else.
+fn direction_of(c: Char) -> Bool? {
+  if unicode.is_letter(c) { c is '\u{590}'..='\u{8ff}' } else { none }
+}
+
+// Returns the text in the order that it's seen, from left to right. This is as much of Unicode's
+// bidirectional algorithm as covers letters, punctuation and isolates that aren't nested.
+fn as_seen(text: Str, is_right_to_left: Bool = false) -> Text {
+  var pieces = List<(Text, Bool?)>()
+  for part in text.split_text("\u{2069}") {
+    (plain, isolated) = part.cut_text("\u{2068}")
+    for c in plain.chars { pieces.push(("{c}", direction_of(c))) }
+    if isolated is some(inner) { pieces.push((as_seen_alone(inner), none)) }
+  }
+
+  // What isn't a letter goes the same way as the letters on both sides of it, or else as the line.
+  var runs = List<(List<Text>, Bool)>()
+  for at, (piece, _) in pieces {
+    before = pieces[..at + 1].filter_map(each => each.1).last() else is_right_to_left
+    after = pieces[at..].filter_map(each => each.1).first() else is_right_to_left
+    is_backward = if before == after { before } else { is_right_to_left }
+    if runs.last()?.1 != is_backward { runs.push(([], is_backward)) }
+    edit run = runs[runs.size - 1].0
+    run.insert(if is_backward { 0 } else { run.size }, piece)
+  }
+
+  if is_right_to_left { runs.reverse() }
+  runs.map(run => run.0.join("")).join("")
+}
+
+fn as_seen_alone(name: Str) -> Text {
+  as_seen(name, name.char_list().filter_map(c => direction_of(c)).first() else false)
+}
+
+// Renames the example's mirrors. Each chain has to be seen in the light's order, in its caption and
+// in the legend, with each name looking as it would by itself.
+fn expect_chains_in_order(names: [Text]) {
+  var source = copy courtyard
+  for index, name in ["eave", "parapet", "mast", "relay", "yard"] {
+    source = source.replace("\"{name}\"", "\"{names[index]}\"")
+  }
+
+  svg = draw_day(scene.read(source))
+  seen = after_each(svg, "<text").map(rest => as_seen(between(rest, ">", "</text>")))
+  chains: List<List<Size>> = [[2, 1, 4], [0, 3, 4], [4], [1, 0, 4], [1, 4]]
+  for chain in chains {
+    expected = chain.map(index => as_seen_alone(names[index])).join(" → ")
+    expect seen.has("Lit: {expected}") and seen.has(expected)
+  }
+}
+
+test "a chain of Hebrew names is seen in the light's order" {
+  expect as_seen("a: אב → גד") == "a: דג → בא"
+  expect_chains_in_order(["מרזב", "מעקה", "תורן", "ממסר", "חצר"])
 }
