@@ -248,3 +248,14 @@ test "a chain of Hebrew names is seen in the light's order" {
   expect as_seen("a: אב → גד") == "a: דג → בא"
   expect_chains_in_order(["מרזב", "מעקה", "תורן", "ממסר", "חצר"])
 }
+
+test "so is a chain of names in any mix of scripts, with punctuation anywhere" (seed: u64) {
+  var rng = random.new(seed), names = List<Text>()
+  letters = "abéя鏡אבمر !-".char_list()
+  while names.size < 5 {
+    name = List.filled_by(rng.between(1, 4), _ => "{letters[rng.below(letters.size)]}").join("")
+    if not name.is_blank() { names.push_unique(name) }
+  }
+
+  expect_chains_in_order(names)
+}

@@ -76,6 +76,12 @@ test "a bad field is named" {
   expect refusal(source.replace(`"a"`, `"a\n"`)).contains("can't have control characters")
 }
 
+// One of these could undo the isolate that the picture puts around a name.
+test "a name can't have a mark that sets the direction of text, or ends a paragraph" {
+  mark = each("\u{200f}", "\u{202e}", "\u{2067}", "\u{2069}", "\u{2029}", "\u{85}")
+  expect refusal(yard_json([mirror("a{mark}", -3.0, 2.0)])).contains("control characters")
+}
+
 fn proposal_refusal(mirrors: [Text]) -> Text {
   _ = read_proposal(yard_json(mirrors)) catch e { return e.message }
   "accepted"
