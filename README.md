@@ -21,6 +21,7 @@ Light is a percentage of what the sun would bring if it shone squarely on the wh
 
 The picture's main view holds the room and every built mirror, and together they span at least a third
 of its width or its height. Buildings that don't fit are cut off or left out, and still cast shadows.
+Its captions and legend show each chain from left to right, whatever the scripts of the names.
 
 | Option | Default | Meaning |
 |-|-|-|

@@ -39,9 +39,20 @@ fn color_of(ranked: [Share], chain: Chain) -> Text {
   ranked.first_where(share => share.chain == chain)?.color else panic("every chain is ranked")
 }
 
-// Shrinks long text to fit the width, going by the breadth of a typical letter.
+const isolate_start = "\u{2068}"
+const isolate_end = "\u{2069}"
+
+// A viewer would lay out a run of Hebrew or Arabic names from right to left, against the arrows.
+// Between these marks, a name goes its own way and doesn't move its neighbors.
+pub fn isolated(name: Str) -> Text {
+  if name.is_ascii() { name } else { "{isolate_start}{name}{isolate_end}" }
+}
+
+// Shrinks long text to fit the width, going by the breadth of a typical letter. The marks around
+// an isolated name take no room.
 pub fn font_size(text: Str, width: F64, usual: F64) -> F64 {
-  min(usual, width / (0.58 * F64(text.char_count()))).round_to(1)
+  letters = text.char_count() - text.count(isolate_start) - text.count(isolate_end)
+  min(usual, width / (0.58 * F64(letters))).round_to(1)
 }
 
 // SVG can't animate text, so each pair of digits is a column that slides behind a slot.
@@ -81,7 +92,7 @@ pub fn sun_dial(planned: Day, film: Film) -> Html {
 // Says whether the room is lit just now, and by which chain.
 pub fn captions(scene: Scene, planned: Day, film: Film, ranked: [Share]) -> List<Html> {
   spells.of_day(planned).map(spell => {
-    what = timetable.describe(scene, spell.state)
+    what = timetable.describe(scene, spell.state, isolated)
     (text, color) = match spell.state {
       :lit(chain) => ("Lit: {what}", color_of(ranked, chain))
       :night | :shade => ("Dark: {what}", Text(faint))
@@ -98,8 +109,13 @@ pub fn captions(scene: Scene, planned: Day, film: Film, ranked: [Share]) -> List
 
 // The day's totals, and the key to the chart's colors.
 pub fn legend(scene: Scene, planned: Day, ranked: [Share]) -> Html {
-  var rows = ranked.first_items(palette.size)
-    .map(share => (timetable.describe(scene, :lit(share.chain)), share.minutes, copy share.color))
+  var rows = ranked.first_items(palette.size).map(
+    share => (
+      timetable.describe(scene, :lit(share.chain), isolated),
+      share.minutes,
+      copy share.color,
+    )
+  )
 
   if ranked.size > palette.size {
     others = ranked[palette.size..]

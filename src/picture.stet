@@ -89,7 +89,8 @@ fn mirror_label(view: View, mirror: scene.Mirror) -> Html {
     at = vec2(max(min(pivot.x, view.width - half.x), half.x), pivot.y - gap - half.y)
   }
 
-  "<text x='{at.x.round()}' y='{at.y.round()}' dy='4' text-anchor='middle'>{mirror.name}</text>"
+  name = dashboard.isolated(mirror.name)
+  "<text x='{at.x.round()}' y='{at.y.round()}' dy='4' text-anchor='middle'>{name}</text>"
 }
 
 pub fn draw(scene: Scene, planned: Day, seconds: F64, stow: Bearing? = none) -> Text {

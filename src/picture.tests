@@ -237,6 +237,8 @@ fn expect_chains_in_order(names: [Text]) {
 
   svg = draw_day(scene.read(source))
   seen = after_each(svg, "<text").map(rest => as_seen(between(rest, ">", "</text>")))
+  expect seen[1..6] == names.map(name => as_seen_alone(name))  // These are the mirrors' labels.
+
   chains: List<List<Size>> = [[2, 1, 4], [0, 3, 4], [4], [1, 0, 4], [1, 4]]
   for chain in chains {
     expected = chain.map(index => as_seen_alone(names[index])).join(" → ")

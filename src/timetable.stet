@@ -16,17 +16,17 @@ pub fn report(scene: Scene, planned: Day, stow: Bearing? = none) -> Text {
   text
 }
 
-pub fn describe(scene: Scene, state: State) -> Text {
+pub fn describe(scene: Scene, state: State, show_name: fn(Str) -> Text) -> Text {
   match state {
     :night => "night"
     :shade => "no chain works"
-    :lit(chain) => path_of(scene, chain)
+    :lit(chain) => path_of(scene, chain, show_name)
   }
 }
 
-fn path_of(scene: Scene, chain: Chain) -> Text {
+fn path_of(scene: Scene, chain: Chain, show_name: fn(Str) -> Text) -> Text {
   if chain.is_empty() { return "direct sun" }
-  chain.map(index => scene.mirrors[index].name[..]).join(" → ")
+  chain.map(index => show_name(scene.mirrors[index].name)).join(" → ")
 }
 
 pub fn percent(light: Light) -> Text { "{(F64(light) / 10_000.0).to_fixed(1)}%" }
@@ -57,7 +57,7 @@ fn spell_table(scene: Scene, planned: Day) -> Text {
 fn spell_row(scene: Scene, planned: Day, spell: Spell) -> List<Text> {
   from = "{Time { minutes: spell.start }}"
   to = "{Time { minutes: spell.end }}"
-  what = describe(scene, spell.state)
+  what = describe(scene, spell.state, name => name)
   first = planned[spell.start].duty else return [from, to, "{spell.minutes()}", "dark", "", what]
   lights = planned[spell.start..spell.end].filter_map(slot => slot.duty?.light).sorted()
   range = span(percent(lights[0]), percent(lights[lights.size - 1]))
