@@ -78,6 +78,8 @@ None.
   printed as 180.0°.
 - The animation loops from 20 minutes before sunrise to 20 after sunset, so it leaves out the stowed
   minutes of the night. A viewer that can't animate shows the brightest minute.
+- If the whole scene is too large for the main view, that shows the room, the mirrors and what's
+  within a third of their span. It always holds every mirror, so a distant one makes the rest small.
 - The close-up's scale, and the width of its lines and hatching, depend only on the room's size.
 - A file that the SVG may not replace is reported before a bad scene. So is one that can't be read to
   see whether it's a picture. A link is judged by the name and contents of the file that it leads to.

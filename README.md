@@ -103,8 +103,8 @@ with y upward. Angles are in degrees: 0 is to the right, 90 is up and 180 is to 
 | `sun` | Two or more of `time` and `angle`, in order. The sun moves evenly between them. |
 
 ## What can be slow
-The search never settles for less than the best chain, so no time is guaranteed. Up to 60 mirrors
-with the default options usually take under a second, whether or not any chain works. These take longer:
+The search never settles for less than the best chain, so no time is guaranteed. With the default
+options, 60 mirrors usually take under a second, whether or not any chain works. These take longer:
 - **A raised `--max-mirrors`, with dozens of mirrors that can pass light to and fro.** A chain can't
   come back to a mirror. That's quickly allowed for if the best ways would come back to just a few,
   but each further one can double the work. With `--max-mirrors` at 20 or more, ordinary mirrors have
@@ -116,8 +116,8 @@ with the default options usually take under a second, whether or not any chain w
 - **A budget,** which plans the day again for every design.
 
 ## What's proved
-These rules are proved of the planning. Reading the scene and the options, and printing and drawing
-the results, are only tested.
+These rules are proved of the planning and the saving. Reading the scene and the options, and printing
+and drawing the results, are only tested.
 - **Aiming.** A mirror is only aimed within its limits, with the light arriving and leaving at its
   front, at equal angles. It's passed over only when no turn within them would send the light exactly
   at the middle of its target. Working out which way the light and the target lie is only tested.
@@ -130,7 +130,8 @@ the results, are only tested.
   in each stowed minute, and at 00:00 unless it's working. Stowed counts just its stowed minutes. That
   it swings evenly, and how it moves between close jobs, are only tested.
 - **Walls.** The outlines of the room and the buildings, with their corners rounded to millimetres,
-  have no gap but the window. That there are no walls anywhere else is only tested.
+  have no gap but the window. That there are no walls anywhere else is only tested. So is refusing a
+  building that lies in that gap with no thickness.
 - **Handovers, among the chains that the search finds.** A working chain is kept exactly until it
   fails or is beaten by the margin. A new one is the brightest, and the reason recorded is the true
   one. A minute of daylight is dark only if no chain works, and the night is always dark. A lit
@@ -148,6 +149,9 @@ the results, are only tested.
 - **A design's figures** count the same light, minute by minute, as a timetable planned for just its
   mirrors. Its sun minutes are rounded to a tenth, halves up. That you get the same figures, timetable
   and animation by deleting the other mirrors from the scene file is only tested.
+- **Saving.** Saving the animation is the only way that the program changes a file, and it doesn't
+  save unless its latest look at the destination found no objection. That the look tells a picture
+  from any other file, and is at the same path that's saved to, is only tested.
 
 ## What's checked on every run
 Each beam in the timetable is checked in exact arithmetic, from the sky to the window, and the program
@@ -174,12 +178,17 @@ seven mirrors to get down. They range from a few metres across to a few kilometr
 - **Whole days** are compared, minute by minute, with a model that tries every chain of any length.
   It shares the optics of one stretch and one mirror with the program, but not the search or the
   handover rule.
+- **The search's speed** is tested among rails, and in cellars whose best ways to the window would
+  come back to a mirror.
 - **Choices** among up to seven mounts are compared with a model that writes each set of them out as
   a scene, plans it, and chooses afresh for every budget. A script times the twenty mounts.
 - **The animation** is played back from the SVG's text. In each frame the light stops at the walls,
   each mirror is within its limits, and the beam meets just the mirrors that the timetable names, at
   their fronts. The beam and the captions show light in just the minutes that it calls lit. In its stowed
   minutes, each mirror is at the Stow turn that's printed.
+- **The picture's two views** are read back with a hill of any size at any distance, for what the main
+  one holds and how wide the close-up's lines are. The order in which a chain's names are seen is
+  tested with a model of how a viewer lays out text, and not in a browser.
 - **Runs with `--stow`** print the same as those without, but for the two columns.
 - The sunshine in the courtyard and the light inside the room are compared with single rays. The
   scene's reader and the command line are tested too.
