@@ -227,8 +227,12 @@ fn BuildingEntry.check_thickness(self, window: Segment) {
 }
 
 fn Scene.check_window(self) {
+  // Float error can put a place inside a part with no thickness, but not one that's beside it.
   just_outside = @window.middle() - @inward()
-  if @buildings.first_where(each => outlines.contains(each.outline, just_outside)) is some(solid) {
+  beside = [-0.001, 0.001].map(shift => just_outside + plane.left_of(@inward()) * shift)
+  for solid in @buildings {
+    if not outlines.contains(solid.outline, just_outside) { continue }
+    if not beside.any(place => outlines.contains(solid.outline, place)) { continue }
     fail Invalid { message: "the window opens into {solid.name}: draw the room out to its face" }
   }
 

@@ -229,3 +229,7 @@ test "a thick shutter on the glass shades it, even if it's drawn in one outline 
   joined = yard_json([]).replace("[0, 10]]", "[0, 10], [-0.1, 10], [-0.1, 2.2], [0, 2.2], [0, 9]]")
   expect level_light(read(each(joined, yard_json([], [box(-0.1, 2.2, 0.0, 10.0)])))) == 698
 }
+
+test "a fin with no thickness may stand squarely on the middle of a sloping window" {
+  expect refusal(sites.shuttered(16_777_232).site.json()) == "accepted"
+}
