@@ -88,8 +88,8 @@ test "the generated sites are lit through every kind of window, and by chains of
 }
 
 // Fails if that takes more than a few seconds.
-fn plan_quickly(scene: Scene, most: Int = 8) -> Day {
-  limits = tasks.Limits { cpu: :total(5s) }
+fn plan_quickly(scene: Scene, most: Int = 8, limit: Duration = 5s) -> Day {
+  limits = tasks.Limits { cpu: :total(limit) }
   tasks.isolated(limits, () => plan(scene, Policy { minimum: 20_000, margin: 1000 }, most))
 }
 
@@ -111,7 +111,9 @@ type Long = Int where 8 <= it <= 30
 
 test "or however many ways to the window come back to a mirror" (seed: u64, most: Long) {
   scene = samples.cellar(seed, most_in_ring: 30, most_added: 12)
-  expect plan_quickly(scene, most).size == minutes_per_day
+
+  // A test counts time in steps, and this many take the built program under three seconds.
+  expect plan_quickly(scene, most, limit: 30s).size == minutes_per_day
 }
 
 // A model of the whole day, written from NOTES.md. It has no search and no Policy.

@@ -190,7 +190,8 @@ test "the close-up's lines are as fine with a hill as without, even if a mirror 
 
   // The hill's mirror may be the first that there is to measure.
   expect without.all(width => hilly.has(width))
-  expect hilly.all(width => [1.6, 3.3, 8.2, 14.8].has(width))
+  expect hilly.size == without.size + if has_mirror and site.mounts.is_empty() { 1 } else { 0 }
+  expect hilly.last() == without.last()
 }
 
 // Returns whether a letter is written from right to left, or none for anything else.

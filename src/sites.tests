@@ -239,6 +239,9 @@ pub fn shuttered(seed: u64) -> Shuttered {
   var rng = random.new(seed)
   grid = Grid.random(edit rng)
   var site = house(edit rng, grid)
+
+  // A jagged room may curl round so that its window faces the house, and a facade would block that.
+  while site.scene().inward().dot(grid.step.vector()) < 0.0 { site = house(edit rng, grid) }
   (x, low) = (pick(edit rng, [0, 0, -1]), rng.between(-16, 10))
   high = low + rng.between(2, 22)
   (foot, head) = (grid.point(x, low), grid.point(x, high))
