@@ -19,6 +19,10 @@ Open day.svg in a browser. The timetable has a row for each spell, and then each
 
 Light is a percentage of what the sun would bring if it shone squarely on the whole window.
 
+Each mirror of a chain aims exactly at the middle of the next, or of the window. Direct sun competes
+as a chain with no mirrors, and only the light of the chain that has the job is counted. Minutes
+outside the sun's table are "night".
+
 The picture's main view holds the room and every built mirror, and together they span at least a third
 of its width or its height. Buildings that don't fit are cut off or left out, and still cast shadows.
 Its captions and legend show each chain from left to right, whatever the scripts of the names.
