@@ -21,7 +21,7 @@ test "the goal says which figure comes first, and the other breaks a tie" {
   expect best_buys(all, :light) == [bright]
 }
 
-test "other ties go to the lower cost, then fewer mirrors, then those that come first" {
+test "equal scores go to the lower cost, then fewer mirrors, then those that come first" {
   (winner, loser) = each(
     (rated([5, 6], 2, 9, 9), rated([0], 3, 9, 9)),
     (rated([5], 2, 9, 9), rated([0, 1], 2, 9, 9)),

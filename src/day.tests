@@ -109,7 +109,10 @@ test "a day is planned in seconds, however the beams are cut up" (seed: u64) {
 
 type Long = Int where 8 <= it <= 30
 
-test "or however many ways to the window come back to a mirror" (seed: u64, most: Long) {
+test "a day is planned in seconds, however many ways come back to a mirror" (
+  seed: u64,
+  most: Long,
+) {
   scene = samples.cellar(seed, most_in_ring: 30, most_added: 12)
 
   // A test counts time in steps, and this many take the built program under three seconds.

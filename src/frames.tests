@@ -213,11 +213,15 @@ test "each frame keeps the rules, and shows what the timetable says" (
   expect_frames(sites.generate(layout, seed), Policy { minimum, margin })
 }
 
-test "so does each frame with stowed mirrors" (layout: Layout, seed: u64, stow: Bearing) {
+test "each frame with stowed mirrors keeps the rules, and agrees with the timetable" (
+  layout: Layout,
+  seed: u64,
+  stow: Bearing,
+) {
   expect_frames(sites.generate(layout, seed), Policy { minimum: 1, margin: 0 }, stow)
 }
 
-test "so does each frame of a day that's 24 hours long" {
+test "each frame of 24 hours of sun keeps the rules, and agrees with the timetable" {
   sun = [(Time { minutes: 0 }, 1), (Time { minutes: 1440 }, 179)]
   stow: Bearing? = each(none, -angles.right_angle)
   expect_frames(Site { ..sites.court(2), sun }, Policy { minimum: 20_000, margin: 1000 }, stow)

@@ -935,7 +935,7 @@ test "54 mirrors that never light the room don't hold up the search" {
   expect ring_spells(50, max_mirrors: 8) == expected
 }
 
-test "nor do 20 that seldom light it, with chains of up to ten" {
+test "20 mirrors that seldom light the room don't hold up a search for chains of ten" {
   expected = """
     From   To     Minutes  Room  Light         Chain           Handover
     00:00  06:01      361  dark                night

@@ -40,8 +40,8 @@ test "a mirror that never works is stowed all day, within its limits" {
   expect turns(swivel, idle(50), stow: -101) == held(-100, 50)
 }
 
-// The ticket's rules for one minute, by the jobs on either side of it. `unstowed` is how the mirror
-// moves without stowing.
+// A model of stowing, from the rules in README.md and NOTES.md. It goes by the jobs on either side
+// of one minute. `unstowed` is how the mirror moves without stowing.
 fn by_the_rules(working: [Turn?], minute: Size, stow_turn: Turn, unstowed: [Turn]) -> Int {
   if working[minute] is some(needed) { return needed }
   before = working[..minute].find_last_where(turn => turn is not none)

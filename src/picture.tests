@@ -252,7 +252,9 @@ test "a chain of Hebrew names is seen in the light's order" {
   expect_chains_in_order(["מרזב", "מעקה", "תורן", "ממסר", "חצר"])
 }
 
-test "so is a chain of names in any mix of scripts, with punctuation anywhere" (seed: u64) {
+test "a chain is seen in the light's order, whatever scripts and punctuation its names mix" (
+  seed: u64,
+) {
   var rng = random.new(seed), names = List<Text>()
   letters = "abéя鏡אבمر !-".char_list()
   while names.size < 5 {

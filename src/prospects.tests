@@ -17,7 +17,7 @@ test "at each leg of each chain, some prospect promises its light, however they'
   expect_promises(sites.generate(layout, seed).scene(), degrees, [], most_apart)
 }
 
-test "and whichever mirrors are watched" (
+test "some prospect promises each chain's light, whichever mirrors are watched" (
   layout: Layout,
   seed: u64,
   degrees: Degrees,

@@ -48,7 +48,7 @@ test "a window that just misses its wall is refused, and not left dark all day" 
     == "accepted"
 }
 
-test "so is one that just misses a wall of two storeys, or misses a wall for part of its height" {
+test "a window is refused if it just misses a wall of two storeys, or part of a leaning one" {
   storeys = "{box(0.001, 0.0, 8.0, 2.0)}, {box(0.001, 2.0, 8.0, 10.0)}"
   leaning = `{"name": "block", "outline": [[0, 0], [8, 0], [8, 10], [0.026, 10], [0, 1.5]]}`
   block = `{"name": "block", "outline": [[0, 0], [8, 0], [8, 10], [0, 10]]}`
@@ -114,7 +114,7 @@ test "mounts may be too close to swing, unless both have to be built" {
   expect refusal(yard_json(pair)) == too_close
 }
 
-test "the other checks apply to a mount that may never be built" {
+test "a mount that may never be built still needs open air and a name of its own" {
   (name, x, message) = each(
     ("b", 3.0, "mirror b is inside block"),
     ("b", -0.2, "mirror b must be half its width from every wall"),
@@ -202,7 +202,7 @@ test "a part with no thickness is refused on the glass, and anywhere else it sto
   }
 }
 
-test "it's refused on sloping glass too, where rounding moves its corners off the line" (
+test "a part with no thickness is refused on sloping glass, though rounding moves it off" (
   seed: u64,
 ) {
   var rng = random.new(seed)
@@ -220,7 +220,7 @@ test "it's refused on sloping glass too, where rounding moves its corners off th
   expect refusal(site.json()) == "b {too_thin}"
 }
 
-test "so is a box with no width, or one that's on just a millimetre of the glass" {
+test "a box with no width is refused on the glass, even on just a millimetre of it" {
   shutter = each(box(0.0, 1.5, 0.0, 2.5), box(-0.0004, 1.5, 0.0, 2.5), box(0.0, 2.499, 0.0, 3.0))
   expect refusal(yard_json([], [shutter])) == "box {too_thin}"
 }

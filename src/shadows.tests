@@ -83,7 +83,7 @@ test "a roof that's drawn tile by tile doesn't hold up the sunshine" {
   expect tiles.all(((x, y)) => lit.has(Point { x, y }))
 }
 
-test "nor do thousands of corners, however they're shaped, shared out and ordered" (
+test "thousands of corners don't hold up the sunshine, however they're shaped and ordered" (
   seed: u64,
   degrees: Degrees,
 ) {
