@@ -1,7 +1,8 @@
 import ./offers { short_chains, varied_network }
-import ./samples { box, crowded_yard, mirror, random_yard, yard }
+import ./samples { box, mirror, yard }
 import ./scene { Mirror }
 import ./sites { Layout }
+import ./yards { crowded_yard, random_yard }
 
 test "a beam lands on the tilted mirror, and then on the window" {
   beam = trace(yard([mirror("a", -4.0, 2.0)]), [0], angles.right_angle) else panic("it works")

@@ -1,7 +1,8 @@
 import tasks
-import ./samples { box, mirror, random_yard, yard }
+import ./samples { box, mirror, yard }
 import ./offers { Offer, all_offers }
 import ./sites { Layout }
+import ./yards { random_yard }
 
 fn handovers(day: Day) -> Int {
   day.count(slot => slot.duty is some(duty) and duty.cause != :kept)
@@ -113,7 +114,7 @@ test "a day is planned in seconds, however many ways come back to a mirror" (
   seed: u64,
   most: Long,
 ) {
-  scene = samples.cellar(seed, most_in_ring: 30, most_added: 12)
+  scene = yards.cellar(seed, most_in_ring: 30, most_added: 12)
 
   // A test counts time in steps, and this many take the built program under three seconds.
   expect plan_quickly(scene, most, limit: 30s).size == minutes_per_day

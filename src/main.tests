@@ -3,9 +3,11 @@ import file_details
 import random
 import tasks
 import server/scenarios { CommandResult, main_host, read_file, read_file_bytes, run_command }
+import ./chance { pick }
 import ./samples { mirror, priced, yard_json }
 import ./sites { Layout }
 import ./tenders
+import ./yards
 
 fn two_mirrors() -> Text {
   yard_json([mirror("low", -4.0, 2.0), mirror("spare", -9.0, -3.0, faces: -90, swivel: 5)])
@@ -862,10 +864,8 @@ test "a file is replaced just when it's empty or a picture, whatever links lead 
   links: Links,
 ) with scenarios {
   var rng = random.new(seed)
-  name = rng.choice(if is_named_svg { picture_names[..] } else { other_names[..] })
-    else panic("there are choices")
-
-  contents = concat([rng.choice(beginnings) else panic("there are choices"), rest else []])
+  name = pick(edit rng, if is_named_svg { picture_names[..] } else { other_names[..] })
+  contents = concat([pick(edit rng, beginnings), rest else []])
   source = noon_yard()
   scenarios.run(main, autostart: false, files: [("scene", source.bytes), (name, contents)], () => {
     main_host().run_function(() => {
@@ -915,7 +915,7 @@ test "a hill that's too far away to be shown still hides the sunrise" with scena
 
 // Returns the timetable's spells, and fails if they take more than five seconds to plan.
 fn ring_spells(count: Size, max_mirrors: Int) -> Text {
-  section = samples.yard(samples.ring_mirrors(count), samples.shaft_buildings())
+  section = samples.yard(yards.ring_mirrors(count), yards.shaft_buildings())
   planned = tasks.isolated(
     tasks.Limits { cpu: :total(5s) },
     () => day.plan(section, Policy { minimum: 20_000, margin: 1000 }, max_mirrors),

@@ -5,6 +5,7 @@ import ./handover { Policy }
 import ./plane { Point }
 import ./samples { mirror, yard }
 import ./sites { Layout, Mount, Site }
+import ./yards
 
 fn draw_yard(name: Str) -> Text {
   scene = yard([mirror(name, -4.0, 2.0)])
@@ -52,7 +53,7 @@ test "the captions and the legend agree with the timetable" {
 }
 
 test "any scene can be drawn" (seed: u64) {
-  scene = samples.random_yard(seed)
+  scene = yards.random_yard(seed)
   svg = draw(scene, day.plan(scene, Policy { minimum: 1, margin: 0 }, 3), 30.0)
   expect not svg.contains("NaN")
   expect_well_formed(svg)

@@ -1,17 +1,17 @@
 import random
 import ./angles
+import ./chance { SunDegrees }
 import ./offers
-import ./samples
 import ./sites { Layout }
+import ./yards
 
-type Degrees = Int where 1 <= it <= 179
 type Few = Int where 1 <= it <= 3
 
 // These sites are too small to fill a leg with the usual number of prospects.
 test "at each leg of each chain, some prospect promises its light, however they're lumped" (
   layout: Layout,
   seed: u64,
-  degrees: Degrees,
+  degrees: SunDegrees,
   most_apart: Few,
 ) {
   expect_promises(sites.generate(layout, seed).scene(), degrees, [], most_apart)
@@ -20,20 +20,20 @@ test "at each leg of each chain, some prospect promises its light, however they'
 test "some prospect promises each chain's light, whichever mirrors are watched" (
   layout: Layout,
   seed: u64,
-  degrees: Degrees,
+  degrees: SunDegrees,
   most_apart: Few,
 ) {
   var rng = random.new(seed)
   for scene in [
     sites.generate(layout, seed).scene(),
-    samples.cellar(seed, most_in_ring: 2, most_added: 8),
+    yards.cellar(seed, most_in_ring: 2, most_added: 8),
   ] {
     positions: List<Size> = List.filled_by(scene.mirrors.size, index => index)
     expect_promises(scene, degrees, positions.filter(_ => rng.chance(0.5)), most_apart)
   }
 }
 
-fn expect_promises(scene: Scene, degrees: Degrees, watched: [Size], most_apart: Few) {
+fn expect_promises(scene: Scene, degrees: SunDegrees, watched: [Size], most_apart: Few) {
   sun = degrees * angles.degree
   legs = chains.legs_of(scene)
   surveyed = survey(scene, legs, longest: 7, minimum: 1000, watched, most_apart)

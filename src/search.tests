@@ -1,6 +1,8 @@
+import ./chance { SunDegrees }
 import ./offers
 import ./optics { Target }
-import ./samples { box, mirror, random_yard, yard }
+import ./samples { box, mirror, yard }
+import ./yards { random_yard }
 
 fn lights_at(scene: Scene, degrees: Int, max_mirrors: Int = 4) -> List<(Chain, Light)> {
   found = network(scene, [degrees * angles.degree], max_mirrors, minimum: 1)
@@ -62,12 +64,11 @@ fn slow_best(scene: Scene, sun: Bearing, start: Chain, more: Int) -> Int {
   best
 }
 
-type Degrees = Int where 1 <= it <= 179
 type Most = Int where 0 <= it <= 5
 
 test "the search finds as much light as trying every chain does" (
   seed: u64,
-  degrees: Degrees,
+  degrees: SunDegrees,
   most: Most,
 ) {
   scene = random_yard(seed)
@@ -80,7 +81,7 @@ test "the search finds as much light as trying every chain does" (
 
 // Most of these scenes make the search stop partway, and survey again.
 test "each sun's best chain is found, even where better ways come back to a mirror" (seed: u64) {
-  scene = samples.cellar(seed, most_in_ring: 2, most_added: 8)
+  scene = yards.cellar(seed, most_in_ring: 2, most_added: 8)
   suns: List<Bearing> = List.filled_by(89, step => (step + 1) * 2 * angles.degree)
   found = network(scene, suns, max_mirrors: 8, minimum: 1)
   for sun in suns {

@@ -1,6 +1,8 @@
 import random
 import tasks
-import ./samples { mirror, random_yard, yard }
+import ./chance { SunDegrees, pick }
+import ./samples { mirror, yard }
+import ./yards { random_yard }
 
 test "a level beam crosses the room to its far wall" {
   scene = yard([mirror("a", -4.0, 2.0)])
@@ -35,9 +37,7 @@ fn expect_lit(polygon: List<Point>, place: Vector, is_lit: Bool) {
   expect outlines.contains(polygon, place) == is_lit
 }
 
-type Degrees = Int where 1 <= it <= 179
-
-test "a place is in sunshine just when it can see the sun" (seed: u64, degrees: Degrees) {
+test "a place is in sunshine just when it can see the sun" (seed: u64, degrees: SunDegrees) {
   scene = random_yard(seed)
   sun = degrees * angles.degree
   lit = sunshine(scene, sun, [])
@@ -49,7 +49,7 @@ test "a place is in sunshine just when it can see the sun" (seed: u64, degrees: 
   }
 }
 
-test "light in the room stops at a pillar" (seed: u64, degrees: Degrees) {
+test "light in the room stops at a pillar" (seed: u64, degrees: SunDegrees) {
   pillared = "[0, 0.5], [2, 0.5], [2, 1.8], [2.5, 1.8], [2.5, 0.5],"
   scene = scene.read(samples.yard_json([]).replace("[0, 0.5],", pillared))
   sun = (90 * 2 + degrees) * angles.degree / 2
@@ -67,7 +67,7 @@ test "light in the room stops at a pillar" (seed: u64, degrees: Degrees) {
 }
 
 // A day has up to 1,440 of these, so it fails if one takes more than a moment.
-fn quick_sunshine(scene: Scene, degrees: Degrees) -> List<Point> {
+fn quick_sunshine(scene: Scene, degrees: SunDegrees) -> List<Point> {
   limits = tasks.Limits { cpu: :total(20ms) }
   tasks.isolated(limits, () => sunshine(scene, degrees * angles.degree, []))
 }
@@ -85,10 +85,10 @@ test "a roof that's drawn tile by tile doesn't hold up the sunshine" {
 
 test "thousands of corners don't hold up the sunshine, however they're shaped and ordered" (
   seed: u64,
-  degrees: Degrees,
+  degrees: SunDegrees,
 ) {
   var rng = random.new(seed)
-  count = rng.choice([1, 10, 1000]) else panic("there are choices")
+  count = pick(edit rng, [1, 10, 1000])
   (corners, roughness) = (5000 / count, rng.between(1, 20))
   var buildings = List.filled_by(count, _ => {
     (x, y) = (F64(rng.between(-90_000, -20_000)), F64(rng.between(0, 20_000)))

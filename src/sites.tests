@@ -2,6 +2,7 @@
 // A Site is what the architect gave, so a test can judge by it and not by what was read from it.
 import random { Rng }
 import vectors { Vec2 }
+import ./chance { pick }
 import ./plane { Point, Segment }
 import ./scene { Scene }
 import ./sun { Time }
@@ -52,10 +53,6 @@ pub fn Site.scene(self) -> Scene {
 pub fn Site.is_accepted(self) -> Bool {
   _ = scene.read(@json()) catch _ { return false }
   true
-}
-
-fn pick<T: Copy>(edit rng: Rng, choices: [T]) -> T {
-  rng.choice(choices) else panic("there are choices")
 }
 
 // A site is laid out in cells, with its window across the origin and the room toward +x. The grid

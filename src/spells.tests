@@ -1,5 +1,6 @@
 import ./handover { Policy }
-import ./samples { random_yard, yard }
+import ./samples { yard }
+import ./yards { random_yard }
 
 const policy = Policy { minimum: 10_000, margin: 1000 }
 
