@@ -1,7 +1,9 @@
 import tasks
+import ./defaults { default_max_mirrors, default_policy }
 import ./samples { box, mirror, yard }
 import ./offers { Offer, all_offers }
 import ./sites { Layout }
+import ./timetable
 import ./yards { random_yard }
 
 fn handovers(day: Day) -> Int {
@@ -89,9 +91,9 @@ test "the generated sites are lit through every kind of window, and by chains of
 }
 
 // Fails if that takes more than a few seconds.
-fn plan_quickly(scene: Scene, most: Int = 8, limit: Duration = 5s) -> Day {
+fn plan_quickly(scene: Scene, most: Int = default_max_mirrors, limit: Duration = 5s) -> Day {
   limits = tasks.Limits { cpu: :total(limit) }
-  tasks.isolated(limits, () => plan(scene, Policy { minimum: 20_000, margin: 1000 }, most))
+  tasks.isolated(limits, () => plan(scene, default_policy, most))
 }
 
 test "a few wires across the yard don't hold up the search" {
@@ -106,6 +108,37 @@ test "a few wires across the yard don't hold up the search" {
 
 test "a day is planned in seconds, however the beams are cut up" (seed: u64) {
   expect plan_quickly(sites.railed(seed, most_mirrors: 40).scene()).size == minutes_per_day
+}
+
+// Returns the timetable's spells, for a ring of this many mirrors and the four in its shaft.
+fn ring_spells(count: Size, max_mirrors: Int) -> Text {
+  scene = yard(yards.ring_mirrors(count), yards.shaft_buildings())
+  timetable.report(scene, plan_quickly(scene, max_mirrors)).split_text("\n\n").list()[1]
+}
+
+test "54 mirrors that never light the room don't hold up the search" {
+  expected = """
+    From   To     Minutes  Room  Light  Chain           Handover
+    00:00  06:01      361  dark         night
+    06:01  18:00      719  dark         no chain works
+    18:00  24:00      360  dark         night
+    """
+
+  expect ring_spells(50, max_mirrors: 8) == expected
+}
+
+test "20 mirrors that seldom light the room don't hold up a search for chains of ten" {
+  expected = """
+    From   To     Minutes  Room  Light         Chain           Handover
+    00:00  06:01      361  dark                night
+    06:01  12:24      383  dark                no chain works
+    12:24  12:29        5  lit   2.3% to 6.3%  B → C → A
+    12:29  12:30        1  lit   3.0%          B               brighter by the margin
+    12:30  18:00      330  dark                no chain works
+    18:00  24:00      360  dark                night
+    """
+
+  expect ring_spells(16, max_mirrors: 10) == expected
 }
 
 type Long = Int where 8 <= it <= 30

@@ -2,6 +2,7 @@
 // site as it was given and by the printed timetable.
 import vectors { Vec2 }
 import ./angles { Bearing, Swivel }
+import ./defaults { default_max_mirrors, default_policy }
 import ./handover { Policy }
 import ./plane { Patch, Point, Segment }
 import ./sites { Layout, Mount, Site }
@@ -120,7 +121,7 @@ fn stowing_of(report: Str, rows: [Row], name: Str) -> Stowing {
 
 fn expect_frames(site: Site, policy: Policy, stow: Bearing? = none) {
   scene = site.scene()
-  planned = day.plan(scene, policy, 8)
+  planned = day.plan(scene, policy, default_max_mirrors)
   report = timetable.report(scene, planned, stow)
   rows = rows_by_minute(report)
   svg = picture.draw(scene, planned, 30.0, stow)
@@ -224,5 +225,5 @@ test "each frame with stowed mirrors keeps the rules, and agrees with the timeta
 test "each frame of 24 hours of sun keeps the rules, and agrees with the timetable" {
   sun = [(Time { minutes: 0 }, 1), (Time { minutes: 1440 }, 179)]
   stow: Bearing? = each(none, -angles.right_angle)
-  expect_frames(Site { ..sites.court(2), sun }, Policy { minimum: 20_000, margin: 1000 }, stow)
+  expect_frames(Site { ..sites.court(2), sun }, default_policy, stow)
 }

@@ -1,13 +1,12 @@
 // These tests run the real main on a simulated machine.
 import file_details
 import random
-import tasks
 import server/scenarios { CommandResult, main_host, read_file, read_file_bytes, run_command }
 import ./chance { pick }
-import ./samples { mirror, priced, yard_json }
+import ./defaults { default_max_mirrors, default_policy }
+import ./samples { courtyard, mirror, priced, yard_json }
 import ./sites { Layout }
 import ./tenders
-import ./yards
 
 fn two_mirrors() -> Text {
   yard_json([mirror("low", -4.0, 2.0), mirror("spare", -9.0, -3.0, faces: -90, swivel: 5)])
@@ -73,17 +72,6 @@ test "the animation is saved, but never over the scene" with scenarios {
       == "sunlight: the animation would overwrite the scene\n"
     expect read_file("yard") == two_mirrors()
     expect run_command("yard missing/out").exit_code == 3
-  })
-}
-
-test "a damaged scene is refused or planned, without a panic" (position: u16, new_byte: u8?) {
-  var source = two_mirrors().into_bytes()
-  index = Int(position) % source.size
-  if new_byte is some(byte) { source[index] = byte } else { source.truncate(index) }
-  _ = tasks.isolated(limits: tasks.Limits { cpu: :total(5s), memory: 1 << 28 }, () => {
-    section = scene.read(source) catch _ { return 0 }
-    planned = day.plan(section, Policy { minimum: 1, margin: 0 }, 4)
-    timetable.report(section, planned).size + picture.draw(section, planned, 1.0).size
   })
 }
 
@@ -254,8 +242,6 @@ test "a mirror that hardly turns is at 0.0°, and not at -0.0°" with scenarios 
   low = mirror("low", -4.0, each(1.999, 2.001), faces: 45, swivel: 20)
   expect_run([low], [("12:00", 90), ("13:00", 90)], CommandResult { stdout })
 }
-
-const courtyard: Str = embed "../examples/courtyard.json"
 
 test "the best pair of mounts needn't include the best single one" with scenarios {
   stdout = """
@@ -524,7 +510,7 @@ test "the timetable and the animation are those of the last row's mirrors by the
       2,
     )
   } else {
-    ("", Policy { minimum: 20_000, margin: 1000 }, 8)
+    ("", default_policy, default_max_mirrors)
   }
 
   by_hand = tender.designs(budget).map(built => tender.outcome(built, policy, most))
@@ -911,42 +897,6 @@ test "a hill that's too far away to be shown still hides the sunrise" with scena
     expect stdout.contains("\n06:01  06:27       26  dark                  no chain works\n")
     expect stdout.contains("\n632 lit + 808 dark = 1440 minutes\n")
   })
-}
-
-// Returns the timetable's spells, and fails if they take more than five seconds to plan.
-fn ring_spells(count: Size, max_mirrors: Int) -> Text {
-  section = samples.yard(yards.ring_mirrors(count), yards.shaft_buildings())
-  planned = tasks.isolated(
-    tasks.Limits { cpu: :total(5s) },
-    () => day.plan(section, Policy { minimum: 20_000, margin: 1000 }, max_mirrors),
-  )
-
-  timetable.report(section, planned).split_text("\n\n").list()[1]
-}
-
-test "54 mirrors that never light the room don't hold up the search" {
-  expected = """
-    From   To     Minutes  Room  Light  Chain           Handover
-    00:00  06:01      361  dark         night
-    06:01  18:00      719  dark         no chain works
-    18:00  24:00      360  dark         night
-    """
-
-  expect ring_spells(50, max_mirrors: 8) == expected
-}
-
-test "20 mirrors that seldom light the room don't hold up a search for chains of ten" {
-  expected = """
-    From   To     Minutes  Room  Light         Chain           Handover
-    00:00  06:01      361  dark                night
-    06:01  12:24      383  dark                no chain works
-    12:24  12:29        5  lit   2.3% to 6.3%  B → C → A
-    12:29  12:30        1  lit   3.0%          B               brighter by the margin
-    12:30  18:00      330  dark                no chain works
-    18:00  24:00      360  dark                night
-    """
-
-  expect ring_spells(16, max_mirrors: 10) == expected
 }
 
 test "the timetable prints Hebrew names just as they're given" with scenarios {

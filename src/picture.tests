@@ -1,16 +1,18 @@
 import random
 import unicode
+import ./defaults { default_max_mirrors, default_policy }
 import ./frames { after_each, between, number }
 import ./handover { Policy }
 import ./plane { Point }
-import ./samples { mirror, yard }
+import ./samples { courtyard, mirror, yard }
 import ./sites { Layout, Mount, Site }
 import ./yards
 
-fn draw_yard(name: Str) -> Text {
-  scene = yard([mirror(name, -4.0, 2.0)])
-  draw(scene, day.plan(scene, Policy { minimum: 20_000, margin: 1000 }, 4), 30.0)
+fn draw_day(scene: Scene) -> Text {
+  draw(scene, day.plan(scene, default_policy, default_max_mirrors), 30.0)
 }
+
+fn draw_yard(name: Str) -> Text { draw_day(yard([mirror(name, -4.0, 2.0)])) }
 
 // Tags nest and close, their quotes pair up, and every ampersand starts an entity.
 fn expect_well_formed(svg: Str) {
@@ -62,12 +64,6 @@ test "any scene can be drawn" (seed: u64) {
 test "the name of a mirror at the edge stays on the stage" {
   expect draw_yard("the outermost one")
     .contains("<text x='63' y='468' dy='4' text-anchor='middle'>the outermost one<")
-}
-
-const courtyard: Str = embed "../examples/courtyard.json"
-
-fn draw_day(scene: Scene) -> Text {
-  draw(scene, day.plan(scene, Policy { minimum: 20_000, margin: 1000 }, 8), 30.0)
 }
 
 // Reads a view back from the SVG's text.

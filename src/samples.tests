@@ -1,5 +1,8 @@
-// Small scenes for the tests, whose answers can be worked out by hand.
+// The scenes that the tests share: README.md's example, and small ones whose answers can be worked
+// out by hand.
 import ./scene { Proposal, Scene }
+
+pub const courtyard: Str = embed "../examples/courtyard.json"
 
 // A block 10 m high stands right of x = 0. Its room has a window 1 m high, centred on (0, 2).
 // The sun moves a degree every four minutes, and is overhead at noon.

@@ -1,9 +1,14 @@
 import random
+import tasks
 import ./beams
+import ./day
+import ./handover { Policy }
 import ./optics
+import ./picture
 import ./samples { box, mirror, priced, proposed_yard, yard, yard_json }
 import ./sites { Layout, Site }
 import ./sun { Time }
+import ./timetable
 
 fn refusal(source: Str) -> Text {
   _ = read(source) catch e { return e.message }
@@ -80,6 +85,18 @@ test "a bad field is named" {
 test "a name can't have a mark that sets the direction of text, or ends a paragraph" {
   mark = each("\u{200f}", "\u{202e}", "\u{2067}", "\u{2069}", "\u{2029}", "\u{85}")
   expect refusal(yard_json([mirror("a{mark}", -3.0, 2.0)])).contains("control characters")
+}
+
+test "a damaged scene is refused or planned, without a panic" (position: u16, new_byte: u8?) {
+  mirrors = [mirror("low", -4.0, 2.0), mirror("spare", -9.0, -3.0, faces: -90, swivel: 5)]
+  var source = yard_json(mirrors).into_bytes()
+  index = Int(position) % source.size
+  if new_byte is some(byte) { source[index] = byte } else { source.truncate(index) }
+  _ = tasks.isolated(limits: tasks.Limits { cpu: :total(5s), memory: 1 << 28 }, () => {
+    scene = read(source) catch _ { return 0 }
+    planned = day.plan(scene, Policy { minimum: 1, margin: 0 }, 4)
+    timetable.report(scene, planned).size + picture.draw(scene, planned, 1.0).size
+  })
 }
 
 fn proposal_refusal(mirrors: [Text]) -> Text {
