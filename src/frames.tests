@@ -7,6 +7,7 @@ import ./handover { Policy }
 import ./plane { Patch, Point, Segment }
 import ./sites { Layout, Mount, Site }
 import ./sun { Time }
+import ./svg_text { after_each, between, number }
 import ./sweeps { Sweep }
 import ./day
 import ./picture
@@ -14,13 +15,6 @@ import ./timetable
 
 // An attribute's values, and how far through the film each one starts.
 data Keys { times: List<F64>, values: List<Text> }
-
-pub fn between(text: Str, start: Str, end: Str) -> Str {
-  (_, some(rest)) = text.cut_text(start) else panic("the SVG has each part that's looked for")
-  rest.cut_text(end).0
-}
-
-pub fn number(text: Str) -> F64 { text.to_float() else panic("that's a number") }
 
 // Reads the first animation in the text.
 fn keys_of(text: Str) -> Keys {
@@ -34,9 +28,6 @@ fn keys_of(text: Str) -> Keys {
 }
 
 fn Keys.at(self, time: F64) -> Str { @values[@times.partition_point(start => start <= time) - 1] }
-
-// Returns the text that follows each of the marks.
-pub fn after_each(svg: Str, mark: Str) -> List<Str> { copy svg.split_text(mark).list()[1..] }
 
 fn polygons(path: Str) -> List<List<Point>> {
   if path == "M0 0" { return [] }

@@ -1,11 +1,11 @@
 import random
-import unicode
 import ./defaults { default_max_mirrors, default_policy }
-import ./frames { after_each, between, number }
 import ./handover { Policy }
 import ./plane { Point }
 import ./samples { courtyard, mirror, yard }
 import ./sites { Layout, Mount, Site }
+import ./svg_text { after_each, between, expect_well_formed, group_in, number }
+import ./text_layout { as_seen, as_seen_alone }
 import ./yards
 
 fn draw_day(scene: Scene) -> Text {
@@ -13,25 +13,6 @@ fn draw_day(scene: Scene) -> Text {
 }
 
 fn draw_yard(name: Str) -> Text { draw_day(yard([mirror(name, -4.0, 2.0)])) }
-
-// Tags nest and close, their quotes pair up, and every ampersand starts an entity.
-fn expect_well_formed(svg: Str) {
-  var open = List<Str>()
-  for piece in svg.split('<').list()[1..] {
-    (tag, after) = piece.cut('>')
-    expect after is not none and tag.count("'") % 2 == 0
-    if tag.strip_prefix("/") is some(name) {
-      expect open.pop() == name
-    } else if not tag.ends_with("/") {
-      open.push(tag.cut(' ').0)
-    }
-  }
-
-  expect open.is_empty()
-  for piece in svg.split('&').list()[1..] {
-    expect ["amp;", "lt;", "gt;", "quot;", "#"].any(entity => piece.starts_with(entity))
-  }
-}
 
 test "the beam and the mirror are drawn as they were traced" {
   svg = draw_yard("a")
@@ -76,19 +57,6 @@ fn view_in(svg: Str, id: Str) -> View {
     width: number(between(text, "width='", "'")),
     height: number(between(text, "height='", "'")),
   }
-}
-
-// Returns what's inside the group whose tag has this attribute, and the groups that it uses.
-fn group_in(svg: Str, attribute: Str) -> Text {
-  var text = "", depth = 1
-  for piece in after_each(svg, attribute)[0].split_text("</g>") {
-    text.add(piece)
-    depth += piece.count("<g ") - 1
-    if depth == 0 { break }
-  }
-
-  used = after_each(text, "<use href='#").map(rest => group_in(svg, "id='{rest.cut('\'').0}'"))
-  text + used.join("")
 }
 
 // Returns how many pixels wide the close-up's lines are, with its hatching and its mirrors.
@@ -191,40 +159,6 @@ test "the close-up's lines are as fine with a hill as without, even if a mirror 
   expect hilly.last() == without.last()
 }
 
-// Returns whether a letter is written from right to left, or none for anything else.
-fn direction_of(c: Char) -> Bool? {
-  if unicode.is_letter(c) { c is '\u{590}'..='\u{8ff}' } else { none }
-}
-
-// Returns the text in the order that it's seen, from left to right. This is as much of Unicode's
-// bidirectional algorithm as covers letters, punctuation and isolates that aren't nested.
-fn as_seen(text: Str, is_right_to_left: Bool = false) -> Text {
-  var pieces = List<(Text, Bool?)>()
-  for part in text.split_text("\u{2069}") {
-    (plain, isolated) = part.cut_text("\u{2068}")
-    for c in plain.chars { pieces.push(("{c}", direction_of(c))) }
-    if isolated is some(inner) { pieces.push((as_seen_alone(inner), none)) }
-  }
-
-  // What isn't a letter goes the same way as the letters on both sides of it, or else as the line.
-  var runs = List<(List<Text>, Bool)>()
-  for at, (piece, _) in pieces {
-    before = pieces[..at + 1].filter_map(each => each.1).last() else is_right_to_left
-    after = pieces[at..].filter_map(each => each.1).first() else is_right_to_left
-    is_backward = if before == after { before } else { is_right_to_left }
-    if runs.last()?.1 != is_backward { runs.push(([], is_backward)) }
-    edit run = runs[runs.size - 1].0
-    run.insert(if is_backward { 0 } else { run.size }, piece)
-  }
-
-  if is_right_to_left { runs.reverse() }
-  runs.map(run => run.0.join("")).join("")
-}
-
-fn as_seen_alone(name: Str) -> Text {
-  as_seen(name, name.char_list().filter_map(c => direction_of(c)).first() else false)
-}
-
 // Renames the example's mirrors. Each chain has to be seen in the light's order, in its caption and
 // in the legend, with each name looking as it would by itself.
 fn expect_chains_in_order(names: [Text]) {
@@ -245,7 +179,6 @@ fn expect_chains_in_order(names: [Text]) {
 }
 
 test "a chain of Hebrew names is seen in the light's order" {
-  expect as_seen("a: אב → גד") == "a: דג → בא"
   expect_chains_in_order(["מרזב", "מעקה", "תורן", "ממסר", "חצר"])
 }
 
