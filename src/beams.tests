@@ -248,7 +248,7 @@ test "a beam is the rays that arrive, whatever the window and the mirrors are li
     }
 
     var share = F64(beam.entering.width()) / site.window.length()
-    for used in chain { share *= site.mounts[used].reflectivity }
+    for used in chain { share *= site.mirrors[used].reflectivity }
     expect (F64(light) - share * 1e6).abs() < 0.501
     expect_sampled_rays_agree(scene, chain, sun, beam)
   }

@@ -5,7 +5,7 @@ import ./angles { Bearing, Swivel }
 import ./defaults { default_max_mirrors, default_policy }
 import ./handover { Policy }
 import ./plane { Patch, Point, Segment }
-import ./sites { Layout, Mount, Site }
+import ./sites { GivenMirror, Layout, Site }
 import ./sun { Time }
 import ./svg_text { after_each, between, number }
 import ./sweeps { Sweep }
@@ -76,26 +76,26 @@ fn turn_between(from: F64, to: F64) -> F64 { (to - from) - ((to - from) / 360.0)
 
 // The mirror is within its limits, and a beam either misses it or ends on its front. Returns how
 // many do that.
-fn patches_on(mount: Mount, facing: F64, patches: [Patch]) -> Int {
-  expect turn_between(mount.faces, facing).abs() <= mount.swivel + 1e-9
+fn patches_on(given: GivenMirror, facing: F64, patches: [Patch]) -> Int {
+  expect turn_between(given.faces, facing).abs() <= given.swivel + 1e-9
 
   rest = angles.bearing(angles.from_degrees(facing))
-  glass = Sweep(mount.at, mount.width, Swivel { rest, limit: 0 })
-  touching = patches.filter(patch => not glass.misses(patch) or ends_on(mount, rest, patch))
+  glass = Sweep(given.at, given.width, Swivel { rest, limit: 0 })
+  touching = patches.filter(patch => not glass.misses(patch) or ends_on(given, rest, patch))
   for patch in touching {
-    expect ends_on(mount, rest, patch)
+    expect ends_on(given, rest, patch)
     for corner in [patch.start.from, patch.start.to, patch.end.from, patch.end.to] {
-      expect (corner.vector() - mount.at.vector()).dot(angles.direction(rest)) > -1.0
+      expect (corner.vector() - given.at.vector()).dot(angles.direction(rest)) > -1.0
     }
   }
 
   touching.size
 }
 
-fn ends_on(mount: Mount, facing: Int, patch: Patch) -> Bool {
+fn ends_on(given: GivenMirror, facing: Int, patch: Patch) -> Bool {
   [patch.start, patch.end].any(end => [end.from, end.to].all(corner => {
-    offset: Vec2<F64> = corner.vector() - mount.at.vector()
-    offset.dot(angles.direction(facing)).abs() < 1.0 and offset.length() <= F64(mount.width) / 2.0
+    offset: Vec2<F64> = corner.vector() - given.at.vector()
+    offset.dot(angles.direction(facing)).abs() < 1.0 and offset.length() <= F64(given.width) / 2.0
   }))
 }
 
@@ -140,10 +140,10 @@ fn expect_frames(site: Site, policy: Policy, stow: Bearing? = none) {
   // The close-up has the same mirrors again.
   mirrors = after_each(svg, "class='mirror'")
   facings = mirrors.map(part => keys_of(part))
-  expect facings[..site.mounts.size] == facings[site.mounts.size..]
-  for index, mount in site.mounts + site.mounts {
-    expect between(mirrors[index], "translate(", ")") == "{mount.at.x} {mount.at.y}"
-    expect number(between(mirrors[index], "height='", "'")) == F64(mount.width)
+  expect facings[..site.mirrors.size] == facings[site.mirrors.size..]
+  for index, given in site.mirrors + site.mirrors {
+    expect between(mirrors[index], "translate(", ")") == "{given.at.x} {given.at.y}"
+    expect number(between(mirrors[index], "height='", "'")) == F64(given.width)
   }
 
   masonry = site.masonry()
@@ -174,14 +174,14 @@ fn expect_frames(site: Site, policy: Policy, stow: Bearing? = none) {
     }
 
     // Each strip of the light comes to and goes from just the mirrors that the timetable names.
-    for index, mount in site.mounts {
+    for index, given in site.mirrors {
       is_named = row.what.split_text(" → ").has("m{index}")
       facing = number(facings[index].at(time))
-      expect patches_on(mount, facing, patches) == if is_named { 2 * indoors.size } else { 0 }
+      expect patches_on(given, facing, patches) == if is_named { 2 * indoors.size } else { 0 }
 
       // The stow turn is printed to a tenth of a degree.
       if stowings is some(printed) and printed[index].minutes[minute] {
-        expect turn_between(mount.faces + printed[index].turn, facing).abs() <= 0.05 + 1e-9
+        expect turn_between(given.faces + printed[index].turn, facing).abs() <= 0.05 + 1e-9
       }
     }
   }

@@ -3,7 +3,7 @@ import ./defaults { default_max_mirrors, default_policy }
 import ./handover { Policy }
 import ./plane { Point }
 import ./samples { courtyard, mirror, yard }
-import ./sites { Layout, Mount, Site }
+import ./sites { GivenMirror, Layout, Site }
 import ./svg_text { after_each, between, expect_well_formed, group_in, number }
 import ./text_layout { as_seen, as_seen_alone }
 import ./yards
@@ -106,7 +106,13 @@ fn with_hill(site: Site, seed: u64, has_mirror: Bool) -> Site {
     hilly.buildings.push(corners.map(corner => Point.nearest(foot + corner)))
     if has_mirror {
       at = Point.nearest(foot + vec2(0.0, height + 1000.0))
-      hilly.mounts.push(Mount { at, width: 1000, faces: 0.0, swivel: 180.0, reflectivity: 0.9 })
+      hilly.mirrors.push(GivenMirror {
+        at,
+        width: 1000,
+        faces: 0.0,
+        swivel: 180.0,
+        reflectivity: 0.9,
+      })
     }
 
     if hilly.is_accepted() { return hilly }
@@ -126,13 +132,13 @@ test "the main view holds the room and the mirrors, and they span a third of it"
   has_far_mirror: Bool,
 ) {
   var near = sites.generate(layout, seed)
-  if not has_near_mirrors { near.mounts.clear() }
+  if not has_near_mirrors { near.mirrors.clear() }
   site = with_hill(near, seed, has_far_mirror)
   stage = view_in(draw_day(site.scene()), "stage")
   for degrees in 0..180 by 15 {
-    tips = site.mounts.flat_map(mount => {
-      tip = angles.direction(degrees * angles.degree) * (F64(mount.width) / 2.0)
-      [-1.0, 1.0].map(side => mount.at.vector() + tip * side)
+    tips = site.mirrors.flat_map(given => {
+      tip = angles.direction(degrees * angles.degree) * (F64(given.width) / 2.0)
+      [-1.0, 1.0].map(side => given.at.vector() + tip * side)
     })
 
     points = site.room.map(corner => corner.vector()) + tips
@@ -155,7 +161,7 @@ test "the close-up's lines are as fine with a hill as without, even if a mirror 
 
   // The hill's mirror may be the first that there is to measure.
   expect without.all(width => hilly.has(width))
-  expect hilly.size == without.size + if has_mirror and site.mounts.is_empty() { 1 } else { 0 }
+  expect hilly.size == without.size + if has_mirror and site.mirrors.is_empty() { 1 } else { 0 }
   expect hilly.last() == without.last()
 }
 

@@ -173,7 +173,7 @@ test "a face that's drawn through the window takes next to none of its light, or
     buildings: [],
     room: [from, Point { x: 9000, y: sill }, Point { x: 9000, y: head }, to],
     window: Segment { from, to },
-    mounts: [],
+    mirrors: [],
     sun: [(Time { minutes: 0 }, 1), (Time { minutes: 60 }, 179)],
   }
 
@@ -230,7 +230,7 @@ test "a part with no thickness is refused on sloping glass, though rounding move
     buildings: [shutter],
     room: [from, Point { x: 9000, y: 0 }, to],
     window: Segment { from, to },
-    mounts: [],
+    mirrors: [],
     sun: [(Time { minutes: 0 }, 1), (Time { minutes: 60 }, 179)],
   }
 

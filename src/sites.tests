@@ -7,21 +7,21 @@ import ./plane { Point, Segment }
 import ./scene { Scene }
 import ./sun { Time }
 
-// Lengths are in millimetres, and angles in degrees.
-pub data Mount { at: Point, width: Int, faces: F64, swivel: F64, reflectivity: F64 }
+// A mirror as the architect gave it. Lengths are in millimetres, and angles in degrees.
+pub data GivenMirror { at: Point, width: Int, faces: F64, swivel: F64, reflectivity: F64 }
 
 pub data Site {
   buildings: List<List<Point>>,
   room: List<Point>,
   window: Segment,
-  mounts: List<Mount>,
+  mirrors: List<GivenMirror>,
   sun: List<(Time, Int)>,
 }
 
 fn place_json(point: Point) -> Text { "[{F64(point.x) / 1000.0}, {F64(point.y) / 1000.0}]" }
 fn outline_json(corners: [Point]) -> Text { "[{corners.map(each => place_json(each)).join(", ")}]" }
 
-pub fn Mount.json(self, name: Str) -> Text {
+pub fn GivenMirror.json(self, name: Str) -> Text {
   """
     \{"name": "{name}", "at": {place_json(@at)}, "width": {F64(@width) / 1000.0},
       "faces": {@faces}, "swivel": {@swivel}, "reflectivity": {@reflectivity}}
@@ -29,10 +29,10 @@ pub fn Mount.json(self, name: Str) -> Text {
 }
 
 pub fn Site.json(self) -> Text {
-  @json_with(List.filled_by(@mounts.size, index => @mounts[index].json("m{index}")))
+  @json_with(List.filled_by(@mirrors.size, index => @mirrors[index].json("m{index}")))
 }
 
-pub fn Site.json_with(self, mirrors: [Text]) -> Text {
+pub fn Site.json_with(self, entries: [Text]) -> Text {
   buildings = @buildings.map(corners => "\{\"name\": \"b\", \"outline\": {outline_json(corners)}}")
   sightings = @sun.map(((time, angle)) => "\{\"time\": \"{time}\", \"angle\": {angle}}")
   """
@@ -40,7 +40,7 @@ pub fn Site.json_with(self, mirrors: [Text]) -> Text {
       "buildings": [{buildings.join(", ")}],
       "room": {outline_json(@room)},
       "window": {outline_json([@window.from, @window.to])},
-      "mirrors": [{mirrors.join(", ")}],
+      "mirrors": [{entries.join(", ")}],
       "sun": [{sightings.join(", ")}]
     }
     """
@@ -110,7 +110,7 @@ fn house(edit rng: Rng, grid: Grid) -> Site {
     }
 
     window = Segment { from: ends[0], to: ends[1] }
-    site = Site { buildings, room, window, mounts: [], sun: random_sun(edit rng) }
+    site = Site { buildings, room, window, mirrors: [], sun: random_sun(edit rng) }
     if site.is_accepted() { return site }
   }
 }
@@ -126,11 +126,11 @@ fn random_sun(edit rng: Rng) -> List<(Time, Int)> {
 }
 
 // Adds a mirror, unless there's no room for it.
-fn Site.try_mount(edit self, edit rng: Rng, at: Point, width: Int, swivel: F64) {
+fn Site.try_mirror(edit self, edit rng: Rng, at: Point, width: Int, swivel: F64) {
   faces = if rng.chance(0.5) { F64(rng.between(-8, 8) * 45) } else { rng.float() * 360.0 }
   reflectivity = pick(edit rng, [1.0, 1.0, 0.9, 0.9, 0.75, 0.31])
-  @mounts.push(Mount { at, width, faces: faces.round_to(6), swivel, reflectivity })
-  if not @is_accepted() { _ = @mounts.pop() }
+  @mirrors.push(GivenMirror { at, width, faces: faces.round_to(6), swivel, reflectivity })
+  if not @is_accepted() { _ = @mirrors.pop() }
 }
 
 // An open court with three to six mirrors, and a few buildings that may overlap anything.
@@ -151,10 +151,10 @@ pub fn court(seed: u64) -> Site {
   }
 
   count = rng.between(3, 6)
-  while site.mounts.size < count {
+  while site.mirrors.size < count {
     at = grid.point(rng.between(-16, 4) * 5, rng.between(-10, 14) * 5)
     swivel = pick(edit rng, [180.0, 180.0, 180.0, 90.0, 60.5, 20.0006, 0.0])
-    site.try_mount(edit rng, at, grid.length(pick(edit rng, [1, 6, 10, 10, 20, 30])), swivel)
+    site.try_mirror(edit rng, at, grid.length(pick(edit rng, [1, 6, 10, 10, 20, 30])), swivel)
   }
 
   site
@@ -178,13 +178,13 @@ pub fn maze(seed: u64) -> Site {
       for x in [gap - 10, gap + 10] {
         at = grid.point(x + rng.between(-2, 2), y + pick(edit rng, [-8, 8]))
         if rng.chance(0.8) {
-          site.try_mount(edit rng, at, grid.length(rng.between(6, 16)), 180.0)
+          site.try_mirror(edit rng, at, grid.length(rng.between(6, 16)), 180.0)
         }
       }
     }
   }
 
-  rng.shuffle(edit site.mounts)
+  rng.shuffle(edit site.mirrors)
   site
 }
 
@@ -198,11 +198,12 @@ pub fn huddle(seed: u64) -> Site {
   walls = site.masonry() + [site.window]
   for _ in 0..rng.between(6, 10) {
     at = grid.point(-rng.between(1, 40), rng.between(-30, 30))
-    gaps = walls.map(wall => wall.distance(at.vector())) + site.mounts.map(
+    gaps = walls.map(wall => wall.distance(at.vector())) + site.mirrors.map(
       other => (other.at.vector() - at.vector()).length() - F64(other.width) / 2.0
     )
     width = (2.0 * (gaps.min() else panic("there are walls"))).floor().to_int_clamped(10, 1 << 30)
-    site.try_mount(edit rng, at, width, pick(edit rng, [180.0, 180.0, 180.0, 89.999999, 45.0, 0.0]))
+    swivel = pick(edit rng, [180.0, 180.0, 180.0, 89.999999, 45.0, 0.0])
+    site.try_mirror(edit rng, at, width, swivel)
   }
 
   site
@@ -220,9 +221,9 @@ pub fn railed(seed: u64, most_mirrors: Int) -> Site {
   }
 
   count = rng.between(most_mirrors / 2, most_mirrors)
-  while site.mounts.size < count {
+  while site.mirrors.size < count {
     at = grid.point(rng.between(-130, -5), rng.between(-80, 80))
-    site.try_mount(edit rng, at, grid.length(rng.between(8, 16)), 180.0)
+    site.try_mirror(edit rng, at, grid.length(rng.between(8, 16)), 180.0)
   }
 
   site

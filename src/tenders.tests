@@ -6,25 +6,25 @@ import ./handover { Policy }
 import ./plane { Point }
 import ./samples
 import ./scene { Proposal }
-import ./sites { Layout, Mount, Site }
+import ./sites { GivenMirror, Layout, Site }
 
 pub data Tender { site: Site, costs: List<Int>, required: List<Size> }
 
 // It has up to seven mounts. Some are alternatives to others, and costs often tie.
 pub fn generate(layout: Layout, seed: u64) -> Tender {
   var site = sites.generate(layout, seed), rng = random.new(seed +% 1)
-  site.mounts.truncate(5)
-  for original in copy site.mounts {
-    if site.mounts.size == 7 or rng.chance(0.5) { continue }
+  site.mirrors.truncate(5)
+  for original in copy site.mirrors {
+    if site.mirrors.size == 7 or rng.chance(0.5) { continue }
 
     // This is a twin, or one of half the width that's still within the original's circle.
     beside = Point { ..original.at, x: original.at.x + original.width / 5 }
-    narrow = Mount { ..original, at: beside, width: original.width / 2 }
-    site.mounts.push(if original.width < 100 or rng.chance(0.5) { original } else { narrow })
+    narrow = GivenMirror { ..original, at: beside, width: original.width / 2 }
+    site.mirrors.push(if original.width < 100 or rng.chance(0.5) { original } else { narrow })
   }
 
-  rng.shuffle(edit site.mounts)
-  costs = site.mounts.map(_ => rng.between(1, 3))
+  rng.shuffle(edit site.mirrors)
+  costs = site.mirrors.map(_ => rng.between(1, 3))
   var tender = Tender { site, costs, required: [] }
   for index in 0..costs.size {
     if rng.chance(0.15) and tender.can_build(tender.required + [index]) {
@@ -39,7 +39,7 @@ pub fn Tender.json(self) -> Text {
   @site.json_with(
     List.filled_by(
       @costs.size,
-      i => samples.priced(@site.mounts[i].json("m{i}"), @costs[i], @required.has(i)),
+      i => samples.priced(@site.mirrors[i].json("m{i}"), @costs[i], @required.has(i)),
     )
   )
 }
@@ -50,7 +50,7 @@ pub fn Tender.proposal(self) -> Proposal {
 
 // The scene that has only these mirrors, and says nothing of costs.
 pub fn Tender.json_of(self, built: [Size]) -> Text {
-  @site.json_with(built.map(i => @site.mounts[i].json("m{i}")))
+  @site.json_with(built.map(i => @site.mirrors[i].json("m{i}")))
 }
 
 pub fn Tender.cost_of(self, built: [Size]) -> Int { built.sum(index => @costs[index]) }
