@@ -4,7 +4,7 @@ import random
 import server/scenarios { CommandResult, main_host, read_file, read_file_bytes, run_command }
 import ./chance { pick }
 import ./defaults { default_max_mirrors, default_policy }
-import ./samples { courtyard, mirror, priced, yard_json }
+import ./samples { at_noon, courtyard, low_mirror, mirror, priced, yard_json }
 import ./sites { Layout }
 import ./tenders
 
@@ -75,21 +75,6 @@ test "the animation is saved, but never over the scene" with scenarios {
   })
 }
 
-// The samples' block and its window, with every length multiplied by `scale`.
-fn block_json(mirrors: [Text], sun: [(Str, Int)], scale: F64 = 1.0) -> Text {
-  sightings = sun.map(((time, angle)) => "\{\"time\": \"{time}\", \"angle\": {angle}}")
-  (floor, ceiling, depth) = (0.5 * scale, 3.0 * scale, 6.0 * scale)
-  """
-    \{
-      "buildings": [{samples.box(0.0, 0.0, 8.0 * scale, 10.0 * scale)}],
-      "room": [[0, {floor}], [{depth}, {floor}], [{depth}, {ceiling}], [0, {ceiling}]],
-      "window": [[0, {1.5 * scale}], [0, {2.5 * scale}]],
-      "mirrors": [{mirrors.join(", ")}],
-      "sun": [{sightings.join(", ")}]
-    }
-    """
-}
-
 // The animation has to be saved just when the command succeeds.
 fn expect_command(source: [u8], options: Str, expected: CommandResult) {
   scenarios.run(main, autostart: false, files: [("scene", source)], () => {
@@ -99,7 +84,7 @@ fn expect_command(source: [u8], options: Str, expected: CommandResult) {
 }
 
 fn expect_run(mirrors: [Text], sun: [(Str, Int)], expected: CommandResult, scale: F64 = 1.0) {
-  expect_command(block_json(mirrors, sun, scale), "", expected)
+  expect_command(yard_json(mirrors, [], sun, scale), "", expected)
 }
 
 // For an hour the sun is overhead, and `low` can send it level to the window.
@@ -337,12 +322,6 @@ test "a budget can be spent on the most light, with mounts that differ in cost" 
   expect_command(source, "--budget 3500 --for light", CommandResult { stdout })
 }
 
-fn at_noon(mirrors: [Text]) -> Text { block_json(mirrors, [("12:00", 90), ("13:00", 90)]) }
-
-fn low_mirror(name: Str = "low", x: F64 = -4.0, width: F64 = 1.0) -> Text {
-  mirror(name, x, 2.0, faces: 45, swivel: 20, width)
-}
-
 fn refused(message: Str) -> CommandResult {
   CommandResult { exit_code: 1, stderr: "sunlight: {message}\n" }
 }
@@ -439,7 +418,7 @@ test "if no mount is affordable, the day has just direct sun" with scenarios {
     """
 
   sun = [("12:00", 90), ("13:00", 90), ("13:01", 140), ("14:00", 140)]
-  source = block_json([priced(low_mirror(), 3)], sun)
+  source = yard_json([priced(low_mirror(), 3)], sun: sun)
   expect_command(source, each("--budget 2", "--budget 0"), CommandResult { stdout })
 }
 
@@ -471,7 +450,7 @@ test "a bad scene is refused first, then a small budget, and then too many desig
     (sixteen, 16, too_many),
     (sixteen + [needed], 2, too_dear),
     (sixteen + [needed, clashing], 2, "scene: mirrors needed and clashing are too close to swing"),
-    (sixteen + [mirror("a", 3.0, 6.0)], 16, "scene: mirror a is inside box"),
+    (sixteen + [mirror("a", 3.0, 6.0)], 16, "scene: mirror a is inside block"),
   )
 
   expect_command(at_noon(mirrors), "--budget {budget}", refused(message))
@@ -531,9 +510,7 @@ fn row_text(row: tenders.Outcome) -> Text {
   "{row.cost} {row.lit} {(F64(row.sun_tenths) / 10.0).to_fixed(1)} {names}"
 }
 
-fn yard_mirror() -> Text {
-  mirror("yard", -4.0, 2.0, faces: 45, swivel: 150, width: 1.2)
-}
+fn yard_mirror() -> Text { low_mirror("yard", swivel: 150, width: 1.2) }
 
 test "stowing adds each mirror's stowed minutes and its stow turn" with scenarios {
   stdout = """
@@ -624,7 +601,7 @@ test "40 idle minutes between jobs leave none stowed, and 41 leave one" with sce
     ("13:21", 90),
   ]
 
-  expect_command(block_json([yard_mirror()], sun), "--stow -90", CommandResult { stdout })
+  expect_command(yard_json([yard_mirror()], sun: sun), "--stow -90", CommandResult { stdout })
 }
 
 test "stowed minutes don't wrap at midnight, and a half turn is 180.0°" with scenarios {
@@ -645,7 +622,7 @@ test "stowed minutes don't wrap at midnight, and a half turn is 180.0°" with sc
     """
 
   spare = mirror("spare", 12.0, 2.0, faces: 90, swivel: 180)
-  source = block_json([yard_mirror(), spare], [("00:05", 90), ("01:05", 90)])
+  source = yard_json([yard_mirror(), spare], sun: [("00:05", 90), ("01:05", 90)])
 
   // At 270.04 the spare's turn is -179.96°, which rounds to a half turn.
   expect_command(source, each("--stow 270", "--stow 270.04"), CommandResult { stdout })
@@ -697,8 +674,8 @@ test "with a budget, the mirrors that are built are stowed" with scenarios {
     """
 
   source = at_noon([
-    priced(mirror("small", -4.0, 2.0, faces: 45, swivel: 60, width: 0.6), 200),
-    priced(mirror("large", -4.0, 2.0, faces: 45, swivel: 60, width: 1.2), 500),
+    priced(low_mirror("small", swivel: 60, width: 0.6), 200),
+    priced(low_mirror("large", swivel: 60, width: 1.2), 500),
   ])
 
   expect_command(source, "--stow -349.5 --budget 600", CommandResult { stdout })
@@ -717,7 +694,7 @@ test "with no mirrors there's nothing to stow" with scenarios {
 
     """
 
-  source = block_json([], [("06:00", 170), ("07:00", 170)])
+  source = yard_json([], sun: [("06:00", 170), ("07:00", 170)])
   expect_command(source, "--stow 270", CommandResult { stdout })
 }
 
@@ -747,7 +724,7 @@ test "a mirror that can't face the stow angle is stowed at its nearer limit" wit
 test "the animation swings a mirror out for its job, and back to be stowed" with scenarios {
   // The sun is up from 11:00 to 14:00, but the house hides it for the first hour and the last.
   sun = [("11:00", 5), ("11:59", 5), ("12:00", 90), ("12:59", 90), ("13:00", 5), ("14:00", 5)]
-  source = block_json([yard_mirror()], sun)
+  source = yard_json([yard_mirror()], sun: sun)
 
   // It works at 45°, and there are 21 steps of 5° from there to -60°.
   steps = List.filled_by(21, step => -60 + 5 * step)
@@ -802,11 +779,8 @@ fn without_last_cell(line: Str) -> Str {
   line.trim_suffix(cells[cells.size - 1]).trim_end()
 }
 
-// For an hour the sun is overhead, and one mirror can send it level to the window.
 fn noon_yard(more_buildings: [Text] = []) -> Text {
-  yard_json([mirror("yard", -4.0, 2.0, faces: 45, swivel: 30, width: 1.2)], more_buildings)
-    .replace(`"06:00", "angle": 0`, `"12:00", "angle": 90`)
-    .replace(`"18:00", "angle": 180`, `"13:00", "angle": 90`)
+  at_noon([low_mirror("yard", swivel: 30, width: 1.2)], more_buildings)
 }
 
 test "naming two scenes leaves the second as it was" with scenarios {

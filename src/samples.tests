@@ -4,20 +4,36 @@ import ./scene { Proposal, Scene }
 
 pub const courtyard: Str = embed "../examples/courtyard.json"
 
-// A block 10 m high stands right of x = 0. Its room has a window 1 m high, centred on (0, 2).
 // The sun moves a degree every four minutes, and is overhead at noon.
-pub fn yard_json(mirrors: [Text], more_buildings: [Text] = []) -> Text {
-  block: Text = `{"name": "block", "outline": [[0, 0], [8, 0], [8, 10], [0, 10]]}`
-  buildings = [block] + more_buildings.map(building => copy building)
+const all_day: [(Str, Int); 2] = [("06:00", 0), ("18:00", 180)]
+
+// The sun stands overhead for an hour.
+const noon_hour: [(Str, Int); 2] = [("12:00", 90), ("13:00", 90)]
+
+// A block 10 m high stands right of x = 0. Its room has a window 1 m high, centred on (0, 2). Those
+// lengths are multiplied by `scale`.
+pub fn yard_json(
+  mirrors: [Text],
+  more_buildings: [Text] = [],
+  sun: [(Str, Int)] = all_day,
+  scale: F64 = 1.0,
+) -> Text {
+  buildings = [box(0.0, 0.0, 8.0 * scale, 10.0 * scale, name: "block")] + copy more_buildings
+  (floor, ceiling, depth) = (0.5 * scale, 3.0 * scale, 6.0 * scale)
+  sightings = sun.map(((time, angle)) => "\{\"time\": \"{time}\", \"angle\": {angle}}")
   """
     \{
       "buildings": [{buildings.join(", ")}],
-      "room": [[0, 0.5], [6, 0.5], [6, 3], [0, 3]],
-      "window": [[0, 1.5], [0, 2.5]],
+      "room": [[0, {floor}], [{depth}, {floor}], [{depth}, {ceiling}], [0, {ceiling}]],
+      "window": [[0, {1.5 * scale}], [0, {2.5 * scale}]],
       "mirrors": [{mirrors.join(", ")}],
-      "sun": [\{"time": "06:00", "angle": 0}, \{"time": "18:00", "angle": 180}]
+      "sun": [{sightings.join(", ")}]
     }
     """
+}
+
+pub fn at_noon(mirrors: [Text], more_buildings: [Text] = [], scale: F64 = 1.0) -> Text {
+  yard_json(mirrors, more_buildings, noon_hour, scale)
 }
 
 pub fn yard(mirrors: [Text], more_buildings: [Text] = []) -> Scene {
@@ -37,6 +53,11 @@ pub fn mirror(
     """
 }
 
+// At rest, this sends the noon sun level to the window.
+pub fn low_mirror(name: Str = "low", x: F64 = -4.0, swivel: Int = 20, width: F64 = 1.0) -> Text {
+  mirror(name, x, 2.0, faces: 45, swivel, width)
+}
+
 // Adds a cost to a mirror's JSON, and says whether it's required.
 pub fn priced(entry: Str, cost: Int, required: Bool = false) -> Text {
   entry.replace(`"at"`, "\"cost\": {cost}, \"required\": {required}, \"at\"")
@@ -46,7 +67,7 @@ pub fn proposed_yard(mirrors: [Text]) -> Proposal {
   scene.read_proposal(yard_json(mirrors)) catch e { panic("a bad sample: {e.message}") }
 }
 
-pub fn box(left: F64, bottom: F64, right: F64, top: F64) -> Text {
+pub fn box(left: F64, bottom: F64, right: F64, top: F64, name: Str = "box") -> Text {
   corners = "[{left}, {bottom}], [{right}, {bottom}], [{right}, {top}], [{left}, {top}]"
-  "\{\"name\": \"box\", \"outline\": [{corners}]}"
+  "\{\"name\": \"{name}\", \"outline\": [{corners}]}"
 }
