@@ -120,7 +120,7 @@ fn Options.objection(self) -> Text? {
 claim never uses files except [files.read, io.save_or_print]
 claim before io.save_or_print(_, _) { last Options.objection(_) returned none }
 
-fn main() -> u8 {
+pub fn main() -> u8 {
   options = cli.read<Options>("sunlight") catch e { return cli.report(e) }
   if options.objection() is some(reason) { return complain(2, reason) }
   source = io.read(options.scene.path()) catch e { return complain(2, "{e}") }

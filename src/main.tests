@@ -4,18 +4,13 @@ import random
 import server/scenarios { CommandResult, main_host, read_file, read_file_bytes, run_command }
 import ./chance { pick }
 import ./defaults { default_max_mirrors, default_policy }
+import ./runs { Run, refused, run, with_files }
 import ./samples { at_noon, courtyard, low_mirror, mirror, priced, yard_json }
 import ./sites { Layout }
 import ./tenders
 
 fn two_mirrors() -> Text {
   yard_json([mirror("low", -4.0, 2.0), mirror("spare", -9.0, -3.0, faces: -90, swivel: 5)])
-}
-
-fn with_tool(story: fn()) {
-  yard = two_mirrors()
-  bad = yard_json([mirror("a", 3.0, 6.0)])
-  scenarios.run(main, autostart: false, files: [("yard", yard.bytes), ("bad", bad.bytes)], story)
 }
 
 test "the timetable has each spell, the totals and each mirror's work" with scenarios {
@@ -39,63 +34,37 @@ test "the timetable has each spell, the totals and each mirror's work" with scen
 
     """
 
-  with_tool(() => {
-    expect run_command("yard out") == CommandResult { stdout: expected }
-  })
+  expect run(two_mirrors()).result == CommandResult { stdout: expected }
 }
 
 test "the options set the margin, the least light and the longest chain" with scenarios {
-  with_tool(() => {
-    expect not run_command("yard out --margin 10000").stdout.contains("by the margin")
-    expect run_command("yard out --min-light 100").stdout.contains("0 lit + 1440 dark")
-    expect run_command("yard out --max-mirrors 0").stdout.contains("low           0")
-  })
+  expect not run(two_mirrors(), "--margin 10000").result.stdout.contains("by the margin")
+  expect run(two_mirrors(), "--min-light 100").result.stdout.contains("0 lit + 1440 dark")
+  expect run(two_mirrors(), "--max-mirrors 0").result.stdout.contains("low           0")
 }
 
 test "a bad scene exits with 1, and a bad command line with 2" with scenarios {
-  with_tool(() => {
-    expect run_command("bad out")
-      == CommandResult { exit_code: 1, stderr: "sunlight: bad: mirror a is inside block\n" }
-    expect run_command("x out")
-      == CommandResult { exit_code: 2, stderr: "sunlight: \"x\": no such file or folder\n" }
-    for option in ["--margin=-1", "--margin nan", "--min-light 0", "--max-mirrors=-1"] {
-      expect run_command("yard out {option}").exit_code == 2
-    }
+  expect run(yard_json([mirror("a", 3.0, 6.0)])).result
+    == refused(1, "scene: mirror a is inside block")
+
+  for option in ["--margin=-1", "--margin nan", "--min-light 0", "--max-mirrors=-1"] {
+    expect run(two_mirrors(), option).result.exit_code == 2
+  }
+
+  with_files([], () => {
+    expect run_command("x out") == refused(2, `"x": no such file or folder`)
   })
 }
 
 test "the animation is saved, but never over the scene" with scenarios {
-  with_tool(() => {
+  source = two_mirrors()
+  with_files([("yard", source.bytes)], () => {
     expect run_command("yard out --seconds 12").exit_code == 0
     expect read_file("out") is some(svg) and svg.starts_with("<svg") and svg.contains("dur='12s'")
-    expect run_command("yard ./yard").stderr
-      == "sunlight: the animation would overwrite the scene\n"
-    expect read_file("yard") == two_mirrors()
+    expect run_command("yard ./yard") == refused(2, "the animation would overwrite the scene")
+    expect read_file("yard") == source
     expect run_command("yard missing/out").exit_code == 3
   })
-}
-
-// The animation has to be saved just when the command succeeds.
-fn expect_command(source: [u8], options: Str, expected: CommandResult) {
-  scenarios.run(main, autostart: false, files: [("scene", source)], () => {
-    expect run_command("scene out {options}") == expected
-    expect (read_file("out") is not none) == (expected.exit_code == 0)
-  })
-}
-
-fn expect_run(mirrors: [Text], sun: [(Str, Int)], expected: CommandResult, scale: F64 = 1.0) {
-  expect_command(yard_json(mirrors, [], sun, scale), "", expected)
-}
-
-// For an hour the sun is overhead, and `low` can send it level to the window.
-fn expect_noon(spare: Str, timetable: Str, scale: F64 = 1.0) {
-  low = mirror("low", -4.0 * scale, 2.0 * scale, faces: 45, swivel: 20, width: scale)
-  expect_run(
-    [low, spare],
-    [("12:00", 90), ("13:00", 90)],
-    CommandResult { stdout: timetable },
-    scale,
-  )
 }
 
 test "a mirror that can't swing into a beam takes none of it" with scenarios {
@@ -117,7 +86,8 @@ test "a mirror that can't swing into a beam takes none of it" with scenarios {
 
     """
 
-  expect_noon(each(beside_sunbeam, above_level_beam), expected)
+  source = at_noon([low_mirror(), each(beside_sunbeam, above_level_beam)])
+  expect run(source).result == CommandResult { stdout: expected }
 }
 
 test "a mirror that can swing halfway into a beam takes half of it" with scenarios {
@@ -137,7 +107,9 @@ test "a mirror that can swing halfway into a beam takes half of it" with scenari
 
     """
 
-  expect_noon(mirror("spare", -45.02, 60.0, faces: 190, swivel: 20, width: 20.0), expected, 10.0)
+  low = mirror("low", -40.0, 20.0, faces: 45, swivel: 20, width: 10.0)
+  spare = mirror("spare", -45.02, 60.0, faces: 190, swivel: 20, width: 20.0)
+  expect run(at_noon([low, spare], scale: 10.0)).result == CommandResult { stdout: expected }
 }
 
 test "a mirror's back shades most when it's square to a beam, between its limits" with scenarios {
@@ -157,7 +129,8 @@ test "a mirror's back shades most when it's square to a beam, between its limits
 
     """
 
-  expect_noon(mirror("spare", -4.63, 6.0, faces: 250, swivel: 45, width: 2.0), expected)
+  spare = mirror("spare", -4.63, 6.0, faces: 250, swivel: 45, width: 2.0)
+  expect run(at_noon([low_mirror(), spare])).result == CommandResult { stdout: expected }
 }
 
 test "direct sun gets past a fixed mirror that's edge on to it" with scenarios {
@@ -177,7 +150,8 @@ test "direct sun gets past a fixed mirror that's edge on to it" with scenarios {
     """
 
   fin = mirror("fin", -3.0, 5.7, faces: 45, swivel: 0, width: 2.0)
-  expect_run([fin], [("15:00", 135), ("15:30", 135)], CommandResult { stdout })
+  source = yard_json([fin], sun: [("15:00", 135), ("15:30", 135)])
+  expect run(source).result == CommandResult { stdout }
 }
 
 test "a fixed mirror's shadow changes as the sun moves" with scenarios {
@@ -199,13 +173,14 @@ test "a fixed mirror's shadow changes as the sun moves" with scenarios {
 
   low = mirror("low", -40.0, 20.0, faces: 45, swivel: 20, width: 10.0)
   spare = mirror("spare", -40.5, 60.0, faces: 180, swivel: 0, width: 20.0)
-  expect_run([low, spare], [("11:00", 80), ("11:10", 110)], CommandResult { stdout }, 10.0)
+  source = yard_json([low, spare], sun: [("11:00", 80), ("11:10", 110)], scale: 10.0)
+  expect run(source).result == CommandResult { stdout }
 }
 
 test "even a fixed mirror needs a clear circle" with scenarios {
   fin = mirror("fin", -0.3, 6.0, faces: 180, swivel: 0)
-  stderr = "sunlight: scene: mirror fin must be half its width from every wall\n"
-  expect_run([fin], [("12:00", 90), ("13:00", 90)], CommandResult { exit_code: 1, stderr })
+  expect run(at_noon([fin])).result
+    == refused(1, "scene: mirror fin must be half its width from every wall")
 }
 
 test "a mirror that hardly turns is at 0.0°, and not at -0.0°" with scenarios {
@@ -225,7 +200,7 @@ test "a mirror that hardly turns is at 0.0°, and not at -0.0°" with scenarios 
     """
 
   low = mirror("low", -4.0, each(1.999, 2.001), faces: 45, swivel: 20)
-  expect_run([low], [("12:00", 90), ("13:00", 90)], CommandResult { stdout })
+  expect run(at_noon([low])).result == CommandResult { stdout }
 }
 
 test "the best pair of mounts needn't include the best single one" with scenarios {
@@ -260,9 +235,8 @@ test "the best pair of mounts needn't include the best single one" with scenario
 
     """
 
-  expect_command(courtyard, each("--budget 3", "--budget 3 --for minutes"), CommandResult {
-    stdout,
-  })
+  options = each("--budget 3", "--budget 3 --for minutes")
+  expect run(courtyard, options).result == CommandResult { stdout }
 }
 
 test "a budget can be spent on the most light, with mounts that differ in cost" with scenarios {
@@ -319,11 +293,7 @@ test "a budget can be spent on the most light, with mounts that differ in cost" 
     source = source.replace("\"{name}\"", "\"{name}\", \"cost\": {cost}")
   }
 
-  expect_command(source, "--budget 3500 --for light", CommandResult { stdout })
-}
-
-fn refused(message: Str) -> CommandResult {
-  CommandResult { exit_code: 1, stderr: "sunlight: {message}\n" }
+  expect run(source, "--budget 3500 --for light").result == CommandResult { stdout }
 }
 
 test "one of the alternatives for a spot is chosen, but only with a budget" with scenarios {
@@ -356,12 +326,8 @@ test "one of the alternatives for a spot is chosen, but only with a budget" with
     priced(low_mirror("twin", width: 1.2), 500),
   ])
 
-  (options, expected) = each(
-    ("--budget 1000", CommandResult { stdout }),
-    ("", refused("scene: mirrors small and large are too close to swing")),
-  )
-
-  expect_command(source, options, expected)
+  expect run(source, "--budget 1000").result == CommandResult { stdout }
+  expect run(source).result == refused(1, "scene: mirrors small and large are too close to swing")
 }
 
 test "a required mount is built though it only shades, and unbuilt ones don't shade"
@@ -395,7 +361,7 @@ test "a required mount is built though it only shades, and unbuilt ones don't sh
     low_mirror("near", x: -2.0, width: 0.4),
   ])
 
-  expect_command(source, "--budget 4", CommandResult { stdout })
+  expect run(source, "--budget 4").result == CommandResult { stdout }
 }
 
 test "if no mount is affordable, the day has just direct sun" with scenarios {
@@ -419,7 +385,7 @@ test "if no mount is affordable, the day has just direct sun" with scenarios {
 
   sun = [("12:00", 90), ("13:00", 90), ("13:01", 140), ("14:00", 140)]
   source = yard_json([priced(low_mirror(), 3)], sun: sun)
-  expect_command(source, each("--budget 2", "--budget 0"), CommandResult { stdout })
+  expect run(source, each("--budget 2", "--budget 0")).result == CommandResult { stdout }
 }
 
 test "nothing follows the table if every mount is built" with scenarios {
@@ -432,10 +398,7 @@ test "nothing follows the table if every mount is built" with scenarios {
 
     """
 
-  scenarios.run(main, autostart: false, files: [("scene", source.bytes)], () => {
-    expect run_command("scene out --budget 1000000000").stdout
-      == run_command("scene out").stdout + table_text
-  })
+  expect run(source, "--budget 1000000000").result.stdout == run(source).result.stdout + table_text
 }
 
 test "a bad scene is refused first, then a small budget, and then too many designs" with scenarios {
@@ -453,22 +416,18 @@ test "a bad scene is refused first, then a small budget, and then too many desig
     (sixteen + [mirror("a", 3.0, 6.0)], 16, "scene: mirror a is inside block"),
   )
 
-  expect_command(at_noon(mirrors), "--budget {budget}", refused(message))
+  expect run(at_noon(mirrors), "--budget {budget}").result == refused(1, message)
 }
 
 test "a bad budget or goal exits with 2, and so does a goal with no budget" with scenarios {
-  with_tool(() => {
-    for value in ["=-1", " 1000000001", " 1.5", " lots", "=", " 1 --for cost", " 1 --for"] {
-      expect run_command("yard out --budget{value}").exit_code == 2
-    }
+  for value in ["=-1", " 1000000001", " 1.5", " lots", "=", " 1 --for cost", " 1 --for"] {
+    expect run(two_mirrors(), "--budget{value}").result.exit_code == 2
+  }
 
-    for goal in ["minutes", "light"] {
-      refusal = run_command("yard out --for {goal}")
-      expect refusal.exit_code == 2 and refusal.stderr.contains("--for needs --budget")
-    }
-
-    expect read_file("out") is none
-  })
+  for goal in ["minutes", "light"] {
+    refusal = run(two_mirrors(), "--for {goal}").result
+    expect refusal.exit_code == 2 and refusal.stderr.contains("--for needs --budget")
+  }
 }
 
 type Spare = Int where 0 <= it <= 6
@@ -494,15 +453,15 @@ test "the timetable and the animation are those of the last row's mirrors by the
 
   by_hand = tender.designs(budget).map(built => tender.outcome(built, policy, most))
   rows = tenders.chosen_up_to(budget, by_hand, is_for_light: goal == :light)
-  (all, alone) = (tender.json(), tender.json_of(rows[rows.size - 1].built))
-  scenarios.run(main, autostart: false, files: [("all", all.bytes), ("alone", alone.bytes)], () => {
-    chosen = run_command("all chosen.svg {options} --budget {budget} --for {goal.name}")
-    (schedule, some(listing)) = chosen.stdout.cut_text("Cost  Lit") else panic("it has a table")
-    expect schedule == run_command("alone alone.svg {options}").stdout + "\n"
-    expect read_file("chosen.svg") is some(svg) and svg == read_file("alone.svg")
-    printed = listing.lines()[1..].split_where(line => line.is_empty())[0]
-    expect printed.map(line => line.words().list().join(" ")) == rows.map(row => row_text(row))
-  })
+  chosen = run(tender.json(), "{options} --budget {budget} --for {goal.name}")
+  alone = run(tender.json_of(rows[rows.size - 1].built), options)
+  (schedule, some(listing)) =
+    chosen.result.stdout.cut_text("Cost  Lit") else panic("it has a table")
+
+  expect schedule == alone.result.stdout + "\n"
+  expect chosen.svg is some(svg) and svg == alone.svg
+  lines = listing.lines()[1..].split_where(line => line.is_empty())[0]
+  expect lines.map(line => line.words().list().join(" ")) == rows.map(row => row_text(row))
 }
 
 fn row_text(row: tenders.Outcome) -> Text {
@@ -529,7 +488,7 @@ test "stowing adds each mirror's stowed minutes and its stow turn" with scenario
     """
 
   option = each("--stow 270", "--stow -90", "--stow=-90.0")
-  expect_command(at_noon([yard_mirror()]), option, CommandResult { stdout })
+  expect run(at_noon([yard_mirror()]), option).result == CommandResult { stdout }
 }
 
 test "each mirror in the courtyard is stowed around its own jobs" with scenarios {
@@ -565,7 +524,7 @@ test "each mirror in the courtyard is stowed around its own jobs" with scenarios
     source = source.replace("\"swivel\": {limit}}", "\"swivel\": 120}")
   }
 
-  expect_command(source, "--stow 270", CommandResult { stdout })
+  expect run(source, "--stow 270").result == CommandResult { stdout }
 }
 
 test "40 idle minutes between jobs leave none stowed, and 41 leave one" with scenarios {
@@ -601,7 +560,7 @@ test "40 idle minutes between jobs leave none stowed, and 41 leave one" with sce
     ("13:21", 90),
   ]
 
-  expect_command(yard_json([yard_mirror()], sun: sun), "--stow -90", CommandResult { stdout })
+  expect run(yard_json([yard_mirror()], sun: sun), "--stow -90").result == CommandResult { stdout }
 }
 
 test "stowed minutes don't wrap at midnight, and a half turn is 180.0°" with scenarios {
@@ -625,7 +584,7 @@ test "stowed minutes don't wrap at midnight, and a half turn is 180.0°" with sc
   source = yard_json([yard_mirror(), spare], sun: [("00:05", 90), ("01:05", 90)])
 
   // At 270.04 the spare's turn is -179.96°, which rounds to a half turn.
-  expect_command(source, each("--stow 270", "--stow 270.04"), CommandResult { stdout })
+  expect run(source, each("--stow 270", "--stow 270.04")).result == CommandResult { stdout }
 }
 
 test "a stowed mirror still shades wherever it could swing to" with scenarios {
@@ -647,7 +606,7 @@ test "a stowed mirror still shades wherever it could swing to" with scenarios {
 
   shade = mirror("shade", -4.4, 6.0, faces: 30, swivel: 100, width: 0.6)
   option = each("--stow 0", "--stow 360", "--stow -360")
-  expect_command(at_noon([yard_mirror(), shade]), option, CommandResult { stdout })
+  expect run(at_noon([yard_mirror(), shade]), option).result == CommandResult { stdout }
 }
 
 test "with a budget, the mirrors that are built are stowed" with scenarios {
@@ -678,7 +637,7 @@ test "with a budget, the mirrors that are built are stowed" with scenarios {
     priced(low_mirror("large", swivel: 60, width: 1.2), 500),
   ])
 
-  expect_command(source, "--stow -349.5 --budget 600", CommandResult { stdout })
+  expect run(source, "--stow -349.5 --budget 600").result == CommandResult { stdout }
 }
 
 test "with no mirrors there's nothing to stow" with scenarios {
@@ -695,7 +654,7 @@ test "with no mirrors there's nothing to stow" with scenarios {
     """
 
   source = yard_json([], sun: [("06:00", 170), ("07:00", 170)])
-  expect_command(source, "--stow 270", CommandResult { stdout })
+  expect run(source, "--stow 270").result == CommandResult { stdout }
 }
 
 test "a mirror that can't face the stow angle is stowed at its nearer limit" with scenarios {
@@ -718,7 +677,8 @@ test "a mirror that can't face the stow angle is stowed at its nearer limit" wit
 
   upward = mirror("upward", 12.0, 2.0, faces: 90, swivel: 30)
   fixed = mirror("fixed", 14.0, 2.0, faces: 0, swivel: 0)
-  expect_command(at_noon([low_mirror(), upward, fixed]), "--stow 270", CommandResult { stdout })
+  expect run(at_noon([low_mirror(), upward, fixed]), "--stow 270").result
+    == CommandResult { stdout }
 }
 
 test "the animation swings a mirror out for its job, and back to be stowed" with scenarios {
@@ -729,16 +689,15 @@ test "the animation swings a mirror out for its job, and back to be stowed" with
   // It works at 45°, and there are 21 steps of 5° from there to -60°.
   steps = List.filled_by(21, step => -60 + 5 * step)
   facings = (steps + [45] + steps.reversed()).map(facing => "{facing}").join(";")
-  scenarios.run(main, autostart: false, files: [("scene", source.bytes)], () => {
-    expect run_command("scene out --stow 300").stdout.ends_with("1340    -105.0°\n")
-    expect read_file("out") is some(svg) and svg.contains("type='rotate' values='{facings}'")
-  })
+  Run { result, svg } = run(source, "--stow 300")
+  expect result.stdout.ends_with("1340    -105.0°\n")
+  expect svg is some(text) and text.contains("type='rotate' values='{facings}'")
 }
 
 test "a bad stow angle exits with 2, and the message gives the range" with scenarios {
-  stderr = "sunlight: --stow must be -360 to 360 degrees (see --help)\n"
   value = each(" 360.5", " -360.001", " 1e999", " nan", " inf", " down", "=")
-  expect_command(at_noon([yard_mirror()]), "--stow{value}", CommandResult { exit_code: 2, stderr })
+  expect run(at_noon([yard_mirror()]), "--stow{value}").result
+    == refused(2, "--stow must be -360 to 360 degrees (see --help)")
 }
 
 type StowTenths = Int where -3600 <= it <= 3600
@@ -755,12 +714,10 @@ test "stowing only adds two columns to what's printed" (
     none => (sites.generate(layout, seed).json(), "")
   }
 
-  scenarios.run(main, autostart: false, files: [("scene", source.bytes)], () => {
-    plain = run_command("scene out {options}")
-    stowing = run_command("scene out {options} --stow {F64(tenths) / 10.0}")
-    expect plain.exit_code == 0
-    expect CommandResult { ..stowing, stdout: without_stow_columns(stowing.stdout) } == plain
-  })
+  plain = run(source, options).result
+  stowing = run(source, "{options} --stow {F64(tenths) / 10.0}").result
+  expect plain.exit_code == 0
+  expect CommandResult { ..stowing, stdout: without_stow_columns(stowing.stdout) } == plain
 }
 
 fn without_stow_columns(report: Str) -> Text {
@@ -799,12 +756,12 @@ test "naming two scenes leaves the second as it was" with scenarios {
 
     """
 
-  stderr = "sunlight: the animation would overwrite b.json, which isn't a picture\n"
   first = noon_yard()
   second = noon_yard([`{"name": "blind", "outline": [[-0.01, 2.2], [-0.01, 2.4], [-0.01, 2.5]]}`])
   files = [("a.json", first.bytes), ("b.json", second.bytes), ("day.svg", "last week's".bytes)]
-  scenarios.run(main, autostart: false, files: files, () => {
-    expect run_command("a.json b.json") == CommandResult { exit_code: 2, stderr }
+  with_files(files, () => {
+    expect run_command("a.json b.json")
+      == refused(2, "the animation would overwrite b.json, which isn't a picture")
     expect read_file("b.json") == second
     expect run_command("b.json day.svg") == CommandResult { stdout }
     expect read_file("day.svg") is some(svg) and svg.starts_with("<svg")
@@ -827,7 +784,7 @@ test "a file is replaced just when it's empty or a picture, whatever links lead 
   name = pick(edit rng, if is_named_svg { picture_names[..] } else { other_names[..] })
   contents = concat([pick(edit rng, beginnings), rest else []])
   source = noon_yard()
-  scenarios.run(main, autostart: false, files: [("scene", source.bytes), (name, contents)], () => {
+  with_files([("scene", source.bytes), (name, contents)], () => {
     main_host().run_function(() => {
       file_details.make_symlink(system.any_path(name), "link.svg")
       file_details.make_symlink("link.svg", "link")
@@ -846,9 +803,10 @@ test "a file is replaced just when it's empty or a picture, whatever links lead 
 }
 
 test "a file that isn't a picture is refused before the scene is looked at" with scenarios {
-  stderr = "sunlight: the animation would overwrite yard, which isn't a picture\n"
-  with_tool(() => {
-    expect run_command("bad yard") == CommandResult { exit_code: 2, stderr }
+  (bad, other) = (yard_json([mirror("a", 3.0, 6.0)]), two_mirrors())
+  with_files([("bad", bad.bytes), ("yard", other.bytes)], () => {
+    expect run_command("bad yard")
+      == refused(2, "the animation would overwrite yard, which isn't a picture")
   })
 }
 
@@ -860,22 +818,18 @@ test "a shutter or a flap that lies on the glass with no thickness is refused" w
 
   source = noon_yard(["\{\"name\": \"{name}\", \"outline\": {outline}}"])
   message = "scene: {name} lies on the window with no thickness: draw it clear of the glass"
-  expect_command(source, each("", "--budget 1"), refused(message))
+  expect run(source, each("", "--budget 1")).result == refused(1, message)
 }
 
 test "a hill that's too far away to be shown still hides the sunrise" with scenarios {
   hill = `"buildings": [{"name": "hill", "outline": [[4000, 0], [5000, 500], [5000, 0]]},`
   source = courtyard.replace(`"buildings": [`, hill)
-  scenarios.run(main, autostart: false, files: [("scene", source.bytes)], () => {
-    stdout = run_command("scene out").stdout
-    expect stdout.contains("\n06:01  06:27       26  dark                  no chain works\n")
-    expect stdout.contains("\n632 lit + 808 dark = 1440 minutes\n")
-  })
+  stdout = run(source).result.stdout
+  expect stdout.contains("\n06:01  06:27       26  dark                  no chain works\n")
+  expect stdout.contains("\n632 lit + 808 dark = 1440 minutes\n")
 }
 
 test "the timetable prints Hebrew names just as they're given" with scenarios {
   source = courtyard.replace("eave", "מרזב").replace("relay", "ממסר").replace("yard", "חצר")
-  scenarios.run(main, autostart: false, files: [("scene", source.bytes)], () => {
-    expect run_command("scene out").stdout.contains("45.3%  מרזב → ממסר → חצר  ")
-  })
+  expect run(source).result.stdout.contains("45.3%  מרזב → ממסר → חצר  ")
 }
