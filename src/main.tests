@@ -4,7 +4,7 @@ import random
 import server/scenarios { CommandResult, main_host, read_file, read_file_bytes, run_command }
 import ./chance { pick }
 import ./defaults { default_max_mirrors, default_policy }
-import ./runs { Run, refused, run, with_files }
+import ./runs { Run, lit_at_noon, refused, run, with_files }
 import ./samples { at_noon, courtyard, low_mirror, mirror, priced, yard_json }
 import ./sites { Layout }
 import ./tenders
@@ -15,7 +15,7 @@ fn two_mirrors() -> Text {
 
 test "the timetable has each spell, the totals and each mirror's work" with scenarios {
   // At sunset the low mirror is in line with the window, and shades it.
-  expected = """
+  stdout = """
     Sunlight into the basement
 
     From   To     Minutes  Room  Light          Chain           Handover
@@ -34,7 +34,7 @@ test "the timetable has each spell, the totals and each mirror's work" with scen
 
     """
 
-  expect run(two_mirrors()).result == CommandResult { stdout: expected }
+  expect run(two_mirrors()).result == CommandResult { stdout }
 }
 
 test "the options set the margin, the least light and the longest chain" with scenarios {
@@ -70,16 +70,7 @@ test "the animation is saved, but never over the scene" with scenarios {
 test "a mirror that can't swing into a beam takes none of it" with scenarios {
   beside_sunbeam = mirror("spare", -4.5, 6.0, faces: 0, swivel: 5, width: 2.0)
   above_level_beam = mirror("spare", -2.0, 2.5, faces: 90, swivel: 5, width: 2.0)
-  expected = """
-    Sunlight into the basement
-
-    From   To     Minutes  Room  Light  Chain  Handover
-    00:00  12:00      720  dark         night
-    12:00  13:00       60  lit   63.4%  low
-    13:00  24:00      660  dark         night
-
-    60 lit + 1380 dark = 1440 minutes
-
+  stdout = lit_at_noon("63.4%", chain: "low") + """
     Mirror  Minutes   Limit  Turned
     low          60  ±20.0°  0.0°
     spare         0   ±5.0°  never used
@@ -87,20 +78,11 @@ test "a mirror that can't swing into a beam takes none of it" with scenarios {
     """
 
   source = at_noon([low_mirror(), each(beside_sunbeam, above_level_beam)])
-  expect run(source).result == CommandResult { stdout: expected }
+  expect run(source).result == CommandResult { stdout }
 }
 
 test "a mirror that can swing halfway into a beam takes half of it" with scenarios {
-  expected = """
-    Sunlight into the basement
-
-    From   To     Minutes  Room  Light  Chain  Handover
-    00:00  12:00      720  dark         night
-    12:00  13:00       60  lit   32.0%  low
-    13:00  24:00      660  dark         night
-
-    60 lit + 1380 dark = 1440 minutes
-
+  stdout = lit_at_noon("32.0%", chain: "low") + """
     Mirror  Minutes   Limit  Turned
     low          60  ±20.0°  0.0°
     spare         0  ±20.0°  never used
@@ -109,11 +91,11 @@ test "a mirror that can swing halfway into a beam takes half of it" with scenari
 
   low = mirror("low", -40.0, 20.0, faces: 45, swivel: 20, width: 10.0)
   spare = mirror("spare", -45.02, 60.0, faces: 190, swivel: 20, width: 20.0)
-  expect run(at_noon([low, spare], scale: 10.0)).result == CommandResult { stdout: expected }
+  expect run(at_noon([low, spare], scale: 10.0)).result == CommandResult { stdout }
 }
 
 test "a mirror's back shades most when it's square to a beam, between its limits" with scenarios {
-  expected = """
+  stdout = """
     Sunlight into the basement
 
     From   To     Minutes  Room  Light  Chain           Handover
@@ -130,7 +112,7 @@ test "a mirror's back shades most when it's square to a beam, between its limits
     """
 
   spare = mirror("spare", -4.63, 6.0, faces: 250, swivel: 45, width: 2.0)
-  expect run(at_noon([low_mirror(), spare])).result == CommandResult { stdout: expected }
+  expect run(at_noon([low_mirror(), spare])).result == CommandResult { stdout }
 }
 
 test "direct sun gets past a fixed mirror that's edge on to it" with scenarios {
@@ -184,16 +166,7 @@ test "even a fixed mirror needs a clear circle" with scenarios {
 }
 
 test "a mirror that hardly turns is at 0.0°, and not at -0.0°" with scenarios {
-  stdout = """
-    Sunlight into the basement
-
-    From   To     Minutes  Room  Light  Chain  Handover
-    00:00  12:00      720  dark         night
-    12:00  13:00       60  lit   63.4%  low
-    13:00  24:00      660  dark         night
-
-    60 lit + 1380 dark = 1440 minutes
-
+  stdout = lit_at_noon("63.4%", chain: "low") + """
     Mirror  Minutes   Limit  Turned
     low          60  ±20.0°  0.0°
 
@@ -297,16 +270,7 @@ test "a budget can be spent on the most light, with mounts that differ in cost" 
 }
 
 test "one of the alternatives for a spot is chosen, but only with a budget" with scenarios {
-  stdout = """
-    Sunlight into the basement
-
-    From   To     Minutes  Room  Light  Chain  Handover
-    00:00  12:00      720  dark         night
-    12:00  13:00       60  lit   76.1%  large
-    13:00  24:00      660  dark         night
-
-    60 lit + 1380 dark = 1440 minutes
-
+  stdout = lit_at_noon("76.1%", chain: "large") + """
     Mirror  Minutes   Limit  Turned
     large        60  ±20.0°  0.0°
 
@@ -332,16 +296,7 @@ test "one of the alternatives for a spot is chosen, but only with a budget" with
 
 test "a required mount is built though it only shades, and unbuilt ones don't shade"
     with scenarios {
-  stdout = """
-    Sunlight into the basement
-
-    From   To     Minutes  Room  Light  Chain  Handover
-    00:00  12:00      720  dark         night
-    12:00  13:00       60  lit   31.6%  low
-    13:00  24:00      660  dark         night
-
-    60 lit + 1380 dark = 1440 minutes
-
+  stdout = lit_at_noon("31.6%", chain: "low") + """
     Mirror  Minutes   Limit  Turned
     low          60  ±20.0°  0.0°
     sign          0   ±0.0°  never used
@@ -472,16 +427,7 @@ fn row_text(row: tenders.Outcome) -> Text {
 fn yard_mirror() -> Text { low_mirror("yard", swivel: 150, width: 1.2) }
 
 test "stowing adds each mirror's stowed minutes and its stow turn" with scenarios {
-  stdout = """
-    Sunlight into the basement
-
-    From   To     Minutes  Room  Light  Chain  Handover
-    00:00  12:00      720  dark         night
-    12:00  13:00       60  lit   76.1%  yard
-    13:00  24:00      660  dark         night
-
-    60 lit + 1380 dark = 1440 minutes
-
+  stdout = lit_at_noon("76.1%", chain: "yard") + """
     Mirror  Minutes    Limit  Turned  Stowed  Stow turn
     yard         60  ±150.0°  0.0°      1340    -135.0°
 
@@ -588,16 +534,7 @@ test "stowed minutes don't wrap at midnight, and a half turn is 180.0°" with sc
 }
 
 test "a stowed mirror still shades wherever it could swing to" with scenarios {
-  stdout = """
-    Sunlight into the basement
-
-    From   To     Minutes  Room  Light  Chain  Handover
-    00:00  12:00      720  dark         night
-    12:00  13:00       60  lit   47.0%  yard
-    13:00  24:00      660  dark         night
-
-    60 lit + 1380 dark = 1440 minutes
-
+  stdout = lit_at_noon("47.0%", chain: "yard") + """
     Mirror  Minutes    Limit  Turned      Stowed  Stow turn
     yard         60  ±150.0°  0.0°          1340     -45.0°
     shade         0  ±100.0°  never used    1440     -30.0°
@@ -610,16 +547,7 @@ test "a stowed mirror still shades wherever it could swing to" with scenarios {
 }
 
 test "with a budget, the mirrors that are built are stowed" with scenarios {
-  stdout = """
-    Sunlight into the basement
-
-    From   To     Minutes  Room  Light  Chain  Handover
-    00:00  12:00      720  dark         night
-    12:00  13:00       60  lit   76.1%  large
-    13:00  24:00      660  dark         night
-
-    60 lit + 1380 dark = 1440 minutes
-
+  stdout = lit_at_noon("76.1%", chain: "large") + """
     Mirror  Minutes   Limit  Turned  Stowed  Stow turn
     large        60  ±60.0°  0.0°      1340     -34.5°
 
@@ -658,16 +586,7 @@ test "with no mirrors there's nothing to stow" with scenarios {
 }
 
 test "a mirror that can't face the stow angle is stowed at its nearer limit" with scenarios {
-  stdout = """
-    Sunlight into the basement
-
-    From   To     Minutes  Room  Light  Chain  Handover
-    00:00  12:00      720  dark         night
-    12:00  13:00       60  lit   63.4%  low
-    13:00  24:00      660  dark         night
-
-    60 lit + 1380 dark = 1440 minutes
-
+  stdout = lit_at_noon("63.4%", chain: "low") + """
     Mirror  Minutes   Limit  Turned      Stowed  Stow turn
     low          60  ±20.0°  0.0°          1340     -20.0°
     upward        0  ±30.0°  never used    1440      30.0°
@@ -741,16 +660,7 @@ fn noon_yard(more_buildings: [Text] = []) -> Text {
 }
 
 test "naming two scenes leaves the second as it was" with scenarios {
-  stdout = """
-    Sunlight into the basement
-
-    From   To     Minutes  Room  Light  Chain  Handover
-    00:00  12:00      720  dark         night
-    12:00  13:00       60  lit   56.0%  yard
-    13:00  24:00      660  dark         night
-
-    60 lit + 1380 dark = 1440 minutes
-
+  stdout = lit_at_noon("56.0%", chain: "yard") + """
     Mirror  Minutes   Limit  Turned
     yard         60  ±30.0°  0.0°
 

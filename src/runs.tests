@@ -24,3 +24,22 @@ pub fn with_files(files: [(Str, [u8])], story: fn()) {
 pub fn refused(exit_code: u8, message: Str) -> CommandResult {
   CommandResult { exit_code, stderr: "sunlight: {message}\n" }
 }
+
+// How the timetable begins if one chain lights the whole hour of samples.at_noon. The table of
+// mirrors follows.
+pub fn lit_at_noon(light: Str, chain: Str) -> Text {
+  require light.size == "Light".size, chain.size <= "Chain".size  // Longer ones widen the columns.
+
+  """
+    Sunlight into the basement
+
+    From   To     Minutes  Room  Light  Chain  Handover
+    00:00  12:00      720  dark         night
+    12:00  13:00       60  lit   {light}  {chain}
+    13:00  24:00      660  dark         night
+
+    60 lit + 1380 dark = 1440 minutes
+
+
+    """
+}
