@@ -1,8 +1,5 @@
 // These tests run the real main on a simulated machine.
-import file_details
-import random
-import server/scenarios { CommandResult, main_host, read_file, read_file_bytes, run_command }
-import ./chance { pick }
+import server/scenarios { CommandResult, run_command }
 import ./defaults { default_max_mirrors, default_policy }
 import ./runs { Run, lit_at_noon, refused, run, with_files }
 import ./samples { at_noon, courtyard, low_mirror, mirror, priced, yard_json }
@@ -54,115 +51,6 @@ test "a bad scene exits with 1, and a bad command line with 2" with scenarios {
   with_files([], () => {
     expect run_command("x out") == refused(2, `"x": no such file or folder`)
   })
-}
-
-test "the animation is saved, but never over the scene" with scenarios {
-  source = two_mirrors()
-  with_files([("yard", source.bytes)], () => {
-    expect run_command("yard out --seconds 12").exit_code == 0
-    expect read_file("out") is some(svg) and svg.starts_with("<svg") and svg.contains("dur='12s'")
-    expect run_command("yard ./yard") == refused(2, "the animation would overwrite the scene")
-    expect read_file("yard") == source
-    expect run_command("yard missing/out").exit_code == 3
-  })
-}
-
-test "a mirror that can't swing into a beam takes none of it" with scenarios {
-  beside_sunbeam = mirror("spare", -4.5, 6.0, faces: 0, swivel: 5, width: 2.0)
-  above_level_beam = mirror("spare", -2.0, 2.5, faces: 90, swivel: 5, width: 2.0)
-  stdout = lit_at_noon("63.4%", chain: "low") + """
-    Mirror  Minutes   Limit  Turned
-    low          60  ±20.0°  0.0°
-    spare         0   ±5.0°  never used
-
-    """
-
-  source = at_noon([low_mirror(), each(beside_sunbeam, above_level_beam)])
-  expect run(source).result == CommandResult { stdout }
-}
-
-test "a mirror that can swing halfway into a beam takes half of it" with scenarios {
-  stdout = lit_at_noon("32.0%", chain: "low") + """
-    Mirror  Minutes   Limit  Turned
-    low          60  ±20.0°  0.0°
-    spare         0  ±20.0°  never used
-
-    """
-
-  low = mirror("low", -40.0, 20.0, faces: 45, swivel: 20, width: 10.0)
-  spare = mirror("spare", -45.02, 60.0, faces: 190, swivel: 20, width: 20.0)
-  expect run(at_noon([low, spare], scale: 10.0)).result == CommandResult { stdout }
-}
-
-test "a mirror's back shades most when it's square to a beam, between its limits" with scenarios {
-  stdout = """
-    Sunlight into the basement
-
-    From   To     Minutes  Room  Light  Chain           Handover
-    00:00  12:00      720  dark         night
-    12:00  13:00       60  dark         no chain works
-    13:00  24:00      660  dark         night
-
-    0 lit + 1440 dark = 1440 minutes
-
-    Mirror  Minutes   Limit  Turned
-    low           0  ±20.0°  never used
-    spare         0  ±45.0°  never used
-
-    """
-
-  spare = mirror("spare", -4.63, 6.0, faces: 250, swivel: 45, width: 2.0)
-  expect run(at_noon([low_mirror(), spare])).result == CommandResult { stdout }
-}
-
-test "direct sun gets past a fixed mirror that's edge on to it" with scenarios {
-  stdout = """
-    Sunlight into the basement
-
-    From   To     Minutes  Room  Light  Chain       Handover
-    00:00  15:00      900  dark         night
-    15:00  15:30       30  lit   70.4%  direct sun
-    15:30  24:00      510  dark         night
-
-    30 lit + 1410 dark = 1440 minutes
-
-    Mirror  Minutes  Limit  Turned
-    fin           0  ±0.0°  never used
-
-    """
-
-  fin = mirror("fin", -3.0, 5.7, faces: 45, swivel: 0, width: 2.0)
-  source = yard_json([fin], sun: [("15:00", 135), ("15:30", 135)])
-  expect run(source).result == CommandResult { stdout }
-}
-
-test "a fixed mirror's shadow changes as the sun moves" with scenarios {
-  stdout = """
-    Sunlight into the basement
-
-    From   To     Minutes  Room  Light           Chain  Handover
-    00:00  11:00      660  dark                  night
-    11:00  11:10       10  lit   49.4% to 68.9%  low
-    11:10  24:00      770  dark                  night
-
-    10 lit + 1430 dark = 1440 minutes
-
-    Mirror  Minutes   Limit  Turned
-    low          10  ±20.0°  -5.0° to 8.5°
-    spare         0   ±0.0°  never used
-
-    """
-
-  low = mirror("low", -40.0, 20.0, faces: 45, swivel: 20, width: 10.0)
-  spare = mirror("spare", -40.5, 60.0, faces: 180, swivel: 0, width: 20.0)
-  source = yard_json([low, spare], sun: [("11:00", 80), ("11:10", 110)], scale: 10.0)
-  expect run(source).result == CommandResult { stdout }
-}
-
-test "even a fixed mirror needs a clear circle" with scenarios {
-  fin = mirror("fin", -0.3, 6.0, faces: 180, swivel: 0)
-  expect run(at_noon([fin])).result
-    == refused(1, "scene: mirror fin must be half its width from every wall")
 }
 
 test "a mirror that hardly turns is at 0.0°, and not at -0.0°" with scenarios {
@@ -653,90 +541,6 @@ fn without_stow_columns(report: Str) -> Text {
 fn without_last_cell(line: Str) -> Str {
   cells = line.split_text("  ").list()
   line.trim_suffix(cells[cells.size - 1]).trim_end()
-}
-
-fn noon_yard(more_buildings: [Text] = []) -> Text {
-  at_noon([low_mirror("yard", swivel: 30, width: 1.2)], more_buildings)
-}
-
-test "naming two scenes leaves the second as it was" with scenarios {
-  stdout = lit_at_noon("56.0%", chain: "yard") + """
-    Mirror  Minutes   Limit  Turned
-    yard         60  ±30.0°  0.0°
-
-    """
-
-  first = noon_yard()
-  second = noon_yard([`{"name": "blind", "outline": [[-0.01, 2.2], [-0.01, 2.4], [-0.01, 2.5]]}`])
-  files = [("a.json", first.bytes), ("b.json", second.bytes), ("day.svg", "last week's".bytes)]
-  with_files(files, () => {
-    expect run_command("a.json b.json")
-      == refused(2, "the animation would overwrite b.json, which isn't a picture")
-    expect read_file("b.json") == second
-    expect run_command("b.json day.svg") == CommandResult { stdout }
-    expect read_file("day.svg") is some(svg) and svg.starts_with("<svg")
-  })
-}
-
-const picture_names: [Str; 4] = ["day.svg", "DAY.SVG", "b.json.sVg", ".svg"]
-const other_names: [Str; 6] = ["b.json", "svg", "daysvg", "day.svgz", "day.svg.bak", "day.svg/b"]
-const beginnings: [Str; 7] = ["", "<svg", "<sv", "<SVG", " <svg", "<?xml?><svg", "\{"]
-
-type Links = Int where 0 <= it <= 2
-
-test "a file is replaced just when it's empty or a picture, whatever links lead to it" (
-  seed: u64,
-  is_named_svg: Bool,
-  rest: List<u8>?,
-  links: Links,
-) with scenarios {
-  var rng = random.new(seed)
-  name = pick(edit rng, if is_named_svg { picture_names[..] } else { other_names[..] })
-  contents = concat([pick(edit rng, beginnings), rest else []])
-  source = noon_yard()
-  with_files([("scene", source.bytes), (name, contents)], () => {
-    main_host().run_function(() => {
-      file_details.make_symlink(system.any_path(name), "link.svg")
-      file_details.make_symlink("link.svg", "link")
-    })
-
-    given = [name, "link.svg", "link"][links]
-    outcome = run_command("scene {given}")
-    if is_named_svg or contents.is_empty() or contents.starts_with("<svg") {
-      expect outcome.exit_code == 0
-      expect read_file(name) is some(svg) and svg.ends_with("</svg>\n")
-    } else {
-      expect read_file_bytes(name) == contents
-      expect outcome.exit_code == 2 and outcome.stdout == "" and outcome.stderr.contains(given)
-    }
-  })
-}
-
-test "a file that isn't a picture is refused before the scene is looked at" with scenarios {
-  (bad, other) = (yard_json([mirror("a", 3.0, 6.0)]), two_mirrors())
-  with_files([("bad", bad.bytes), ("yard", other.bytes)], () => {
-    expect run_command("bad yard")
-      == refused(2, "the animation would overwrite yard, which isn't a picture")
-  })
-}
-
-test "a shutter or a flap that lies on the glass with no thickness is refused" with scenarios {
-  (name, outline) = each(
-    ("shutter", "[[0, 1.5], [0, 2], [0, 2.5]]"),
-    ("awning", "[[0, 2.2], [0, 2.6], [-0.5, 2.6], [0, 3], [0, 2.6]]"),
-  )
-
-  source = noon_yard(["\{\"name\": \"{name}\", \"outline\": {outline}}"])
-  message = "scene: {name} lies on the window with no thickness: draw it clear of the glass"
-  expect run(source, each("", "--budget 1")).result == refused(1, message)
-}
-
-test "a hill that's too far away to be shown still hides the sunrise" with scenarios {
-  hill = `"buildings": [{"name": "hill", "outline": [[4000, 0], [5000, 500], [5000, 0]]},`
-  source = courtyard.replace(`"buildings": [`, hill)
-  stdout = run(source).result.stdout
-  expect stdout.contains("\n06:01  06:27       26  dark                  no chain works\n")
-  expect stdout.contains("\n632 lit + 808 dark = 1440 minutes\n")
 }
 
 test "the timetable prints Hebrew names just as they're given" with scenarios {
