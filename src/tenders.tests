@@ -10,6 +10,9 @@ import ./sites { GivenMirror, Layout, Site }
 
 pub data Tender { site: Site, costs: List<Int>, required: List<Size> }
 
+// How much a budget leaves over, once the required mounts are paid for.
+pub type Spare = Int where 0 <= it <= 6
+
 // It has up to seven mounts. Some are alternatives to others, and costs often tie.
 pub fn generate(layout: Layout, seed: u64) -> Tender {
   var site = sites.generate(layout, seed), rng = random.new(seed +% 1)
