@@ -4,7 +4,7 @@ import ./choice { Goal }
 import ./defaults { default_max_mirrors, default_policy }
 import ./handover { Policy }
 import ./runs { lit_at_noon, refused, run }
-import ./samples { at_noon, courtyard, low_mirror, mirror, priced, yard_json }
+import ./samples { at_noon, courtyard, low_mirror, mirror, priced, skylight_json, yard_json }
 import ./sites { Layout }
 import ./tenders { Spare }
 
@@ -178,6 +178,29 @@ test "if no mount is affordable, the day has just direct sun" with scenarios {
   sun = [("12:00", 90), ("13:00", 90), ("13:01", 140), ("14:00", 140)]
   source = yard_json([priced(low_mirror(), 3)], sun: sun)
   expect run(source, each("--budget 2", "--budget 0")).result == CommandResult { stdout }
+}
+
+test "a mirror isn't bought to add its light to direct sun" with scenarios {
+  stdout = """
+    Sunlight into the basement
+
+    From   To     Minutes  Room  Light           Chain       Handover
+    00:00  09:00      540  dark                  night
+    09:00  11:00      120  lit   86.3% to 98.1%  direct sun
+    11:00  24:00      780  dark                  night
+
+    120 lit + 1320 dark = 1440 minutes
+
+    Cost  Lit  Sun minutes  Build
+       0  120        111.7  nothing
+
+    Not built: booster
+
+    """
+
+  booster = mirror("booster", -2.0, 4.0, faces: 0, swivel: 60, width: 2.0)
+  source = skylight_json([booster], [("09:00", 60), ("11:00", 80)])
+  expect run(source, "--budget 1 --for light").result == CommandResult { stdout }
 }
 
 test "nothing follows the table if every mount is built" with scenarios {

@@ -29,6 +29,15 @@ test "the animation is saved, but never over the scene" with scenarios {
   })
 }
 
+test "a scene isn't replaced even if it's named like a picture" with scenarios {
+  source = noon_yard()
+  with_files([("plan.svg", source.bytes)], () => {
+    expect run_command("plan.svg ./plan.svg")
+      == refused(2, "the animation would overwrite the scene")
+    expect read_file("plan.svg") == source
+  })
+}
+
 test "naming two scenes leaves the second as it was" with scenarios {
   stdout = lit_at_noon("56.0%", chain: "yard") + """
     Mirror  Minutes   Limit  Turned

@@ -1,7 +1,7 @@
 // Runs the command on scenes where a mirror or a building is in the light's way.
 import server/scenarios { CommandResult }
 import ./runs { lit_at_noon, refused, run }
-import ./samples { at_noon, courtyard, low_mirror, mirror, yard_json }
+import ./samples { at_noon, box, courtyard, low_mirror, mirror, yard_json }
 
 fn yard_mirror() -> Text { low_mirror("yard", swivel: 30, width: 1.2) }
 
@@ -112,6 +112,23 @@ test "a shutter or a flap that lies on the glass with no thickness is refused" w
   source = at_noon([yard_mirror()], ["\{\"name\": \"{name}\", \"outline\": {outline}}"])
   message = "scene: {name} lies on the window with no thickness: draw it clear of the glass"
   expect run(source, each("", "--budget 1")).result == refused(1, message)
+}
+
+test "a bar that touches the middle of the glass is refused" with scenarios {
+  transom = box(-0.06, 1.97, 0.0, 2.03, name: "transom")
+  expect run(at_noon([yard_mirror()], [transom])).result
+    == refused(1, "scene: the window opens into transom: draw the room out to its face")
+}
+
+test "a bar that's 2 mm out from the glass just shades it" with scenarios {
+  stdout = lit_at_noon("70.6%", chain: "yard") + """
+    Mirror  Minutes   Limit  Turned
+    yard         60  ±30.0°  0.0°
+
+    """
+
+  transom = box(-0.062, 1.97, -0.002, 2.03)
+  expect run(at_noon([yard_mirror()], [transom])).result == CommandResult { stdout }
 }
 
 test "a hill that's too far away to be shown still hides the sunrise" with scenarios {

@@ -199,6 +199,20 @@ test "a mirror that can't face the stow angle is stowed at its nearer limit" wit
     == CommandResult { stdout }
 }
 
+test "a mirror that's opposite the stow angle turns counterclockwise to it" with scenarios {
+  stdout = lit_at_noon("63.4%", chain: "low") + """
+    Mirror  Minutes    Limit  Turned      Stowed  Stow turn
+    low          60   ±20.0°  0.0°          1340     -20.0°
+    upward        0   ±30.0°  never used    1440      30.0°
+    free          0  ±180.0°  never used    1440     180.0°
+
+    """
+
+  upward = mirror("upward", 12.0, 2.0, faces: 90, swivel: 30)
+  free = mirror("free", 14.0, 2.0, faces: 90, swivel: 180)
+  expect run(at_noon([low_mirror(), upward, free]), "--stow 270").result == CommandResult { stdout }
+}
+
 test "the animation swings a mirror out for its job, and back to be stowed" with scenarios {
   // The sun is up from 11:00 to 14:00, but the house hides it for the first hour and the last.
   sun = [("11:00", 5), ("11:59", 5), ("12:00", 90), ("12:59", 90), ("13:00", 5), ("14:00", 5)]

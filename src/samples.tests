@@ -10,6 +10,25 @@ const all_day: [(Str, Int); 2] = [("06:00", 0), ("18:00", 180)]
 // The sun stands overhead for an hour.
 const noon_hour: [(Str, Int); 2] = [("12:00", 90), ("13:00", 90)]
 
+pub fn scene_json(
+  buildings: [Text],
+  room: Str,
+  window: Str,
+  mirrors: [Text],
+  sun: [(Str, Int)],
+) -> Text {
+  sightings = sun.map(((time, angle)) => "\{\"time\": \"{time}\", \"angle\": {angle}}")
+  """
+    \{
+      "buildings": [{buildings.join(", ")}],
+      "room": {room},
+      "window": {window},
+      "mirrors": [{mirrors.join(", ")}],
+      "sun": [{sightings.join(", ")}]
+    }
+    """
+}
+
 // A block 10 m high stands right of x = 0. Its room has a window 1 m high, centred on (0, 2). Those
 // lengths are multiplied by `scale`.
 pub fn yard_json(
@@ -20,16 +39,8 @@ pub fn yard_json(
 ) -> Text {
   buildings = [box(0.0, 0.0, 8.0 * scale, 10.0 * scale, name: "block")] + copy more_buildings
   (floor, ceiling, depth) = (0.5 * scale, 3.0 * scale, 6.0 * scale)
-  sightings = sun.map(((time, angle)) => "\{\"time\": \"{time}\", \"angle\": {angle}}")
-  """
-    \{
-      "buildings": [{buildings.join(", ")}],
-      "room": [[0, {floor}], [{depth}, {floor}], [{depth}, {ceiling}], [0, {ceiling}]],
-      "window": [[0, {1.5 * scale}], [0, {2.5 * scale}]],
-      "mirrors": [{mirrors.join(", ")}],
-      "sun": [{sightings.join(", ")}]
-    }
-    """
+  room = "[[0, {floor}], [{depth}, {floor}], [{depth}, {ceiling}], [0, {ceiling}]]"
+  scene_json(buildings, room, "[[0, {1.5 * scale}], [0, {2.5 * scale}]]", mirrors, sun)
 }
 
 pub fn at_noon(mirrors: [Text], more_buildings: [Text] = [], scale: F64 = 1.0) -> Text {
@@ -38,6 +49,14 @@ pub fn at_noon(mirrors: [Text], more_buildings: [Text] = [], scale: F64 = 1.0) -
 
 pub fn yard(mirrors: [Text], more_buildings: [Text] = []) -> Scene {
   scene.read(yard_json(mirrors, more_buildings)) catch e { panic("a bad sample: {e.message}") }
+}
+
+// A room lies under level ground, with a skylight 1 m wide that's centred on the origin.
+pub fn skylight_json(mirrors: [Text], sun: [(Str, Int)], more_buildings: [Text] = []) -> Text {
+  buildings = [box(-10.0, -4.0, 10.0, 0.0, name: "ground")] + copy more_buildings
+  room =
+    "[[-3, -3], [3, -3], [3, -0.5], [0.5, -0.5], [0.5, 0], [-0.5, 0], [-0.5, -0.5], [-3, -0.5]]"
+  scene_json(buildings, room, "[[-0.5, 0], [0.5, 0]]", mirrors, sun)
 }
 
 pub fn mirror(
