@@ -2,6 +2,7 @@
 // walls and the mirrors.
 import vectors { Vec2 }
 import ./angles { Bearing, Turn }
+import ./bounds
 import ./chains { Chain }
 import ./lanes { Lanes }
 import ./optics { Leg }
@@ -135,7 +136,8 @@ fn propose(scene: Scene, chain: Chain, sun: Bearing) -> Beam? {
 // Follows the ray that starts this far left of the centre line. Returns a point of it in the sky,
 // and then where it lands at the end of each leg, on the surface with that normal.
 fn follow_ray(scene: Scene, legs: [Leg], normals: [Vec2<F64>], start_offset: F64) -> List<Point> {
-  sky = legs[0].end - legs[0].heading * scene.far() + plane.left_of(legs[0].heading) * start_offset
+  sunbeam = legs[0].heading
+  sky = legs[0].end - sunbeam * bounds.far(scene) + plane.left_of(sunbeam) * start_offset
   var points: List<Point> = [Point.nearest(sky)], offset = start_offset
   for at, leg in legs {
     along_surface = plane.left_of(normals[at])

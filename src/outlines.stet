@@ -20,17 +20,6 @@ pub fn sides(corners: [Point]) -> List<Segment> {
   })
 }
 
-// Returns the lower left and upper right corners of the box around the outline.
-pub fn bounds(outline: Outline) -> (Vec2<F64>, Vec2<F64>) {
-  var low = outline[0].vector(), high = outline[0].vector()
-  for corner in outline {
-    low = low.min(corner.vector())
-    high = high.max(corner.vector())
-  }
-
-  (low, high)
-}
-
 // Positive if the point is to the left of the line, negative to its right, and 0 on it.
 fn leftness(line: Segment, point: Point) -> Int {
   (line.to.x - line.from.x) * (point.y - line.from.y)

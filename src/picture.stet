@@ -2,12 +2,12 @@
 import markup
 import vectors { Vec2, vec2 }
 import ./angles { Bearing }
+import ./bounds { Bounds }
 import ./dashboard { panel_width }
 import ./day { Day }
 import ./film { Film }
 import ./scene { Scene }
 import ./section
-import ./outlines
 
 // Sizes are in pixels.
 const gutter = 24.0
@@ -25,39 +25,43 @@ data View { top_left: Vec2<F64>, pixel: F64, width: F64, height: F64 }
 // Shows the whole scene, unless the room and the mirrors would span less than a third of the view.
 // Then it shows them and what's near them.
 fn View.of_scene(scene: Scene) -> View {
-  (inner_low, inner_high) = scene.inner_bounds()
-  size = (inner_high - inner_low).max_abs_component()
+  subject = bounds.of_room_and_mirrors(scene)
+  breadth = subject.size().max_abs_component()
 
-  // This keeps them out of the view's rounded corners, which could hide a whole courtyard.
-  rim = size / 40.0
-  var (low, high) = scene.bounds()
-  low = low.min(inner_low - vec2(rim, rim))
-  high.x = max(high.x, inner_high.x + rim)
-  whole = View.of_box(low, high)
+  // A rim keeps the subject out of the view's rounded corners, which could hide a whole courtyard.
+  // The top needs none, since the view always has sky there.
+  var with_rim = subject.grown(breadth / 40.0)
+  with_rim.high.y = subject.high.y
 
-  // A mirror may be turned edge on, so only its pivot is sure to count.
-  (least, most) = outlines.bounds(scene.room + scene.mirrors.map(mirror => mirror.pivot))
-  span = (most - least) / whole.pixel
-  if span.x >= whole.width / 3.0 or span.y >= whole.height / 3.0 { return whole }
-  near = vec2(size, size) / 3.0
-  View.of_box(low.max(inner_low - near), high.min(inner_high + near))
+  everything = bounds.of_scene(scene).union(with_rim)
+  whole = View.of_box(everything)
+  if whole.is_close_enough(scene) { return whole }
+  View.of_box(everything.overlap(subject.grown(breadth / 3.0)))
+}
+
+// Returns true if the room and the mirrors span a third of the view's width or of its height. A
+// mirror may be turned edge on, so only its pivot is sure to count.
+fn View.is_close_enough(self, scene: Scene) -> Bool {
+  pivots = scene.mirrors.map(mirror => mirror.pivot)
+  span = bounds.of_corners(scene.room + pivots).size() / @pixel
+  span.x >= @width / 3.0 or span.y >= @height / 3.0
 }
 
 // Stands the box on the bottom of the view, with some sky above it.
-fn View.of_box(low: Vec2<F64>, high: Vec2<F64>) -> View {
-  size = high - low
+fn View.of_box(box: Bounds) -> View {
+  size = box.size()
   pixel = max(size.x / widest_stage, size.y / (stage_height - least_sky))
   width = max((size.x / pixel).floor(), narrowest_stage)
-  top_left = vec2((low.x + high.x - width * pixel) / 2.0, low.y + stage_height * pixel)
+  top_left = vec2(box.middle().x - width * pixel / 2.0, box.low.y + stage_height * pixel)
   View { top_left, pixel, width, height: stage_height }
 }
 
 // Fills the view with the room and a little of what's around it.
 fn View.of_room(scene: Scene) -> View {
-  (low, high) = outlines.bounds(scene.room)
-  size = (high - low) * 1.35
+  room = bounds.of_corners(scene.room)
+  size = room.size() * 1.35
   pixel = max(size.x / panel_width, size.y / close_up_height)
-  top_left = (low + high + vec2(-panel_width, close_up_height) * pixel) / 2.0
+  top_left = room.middle() + vec2(-panel_width, close_up_height) * pixel / 2.0
   View { top_left, pixel, width: panel_width, height: close_up_height }
 }
 

@@ -188,36 +188,6 @@ fn mirror_of(entry: MirrorEntry) -> Mirror {
 // Returns the unit vector that points squarely in through the window.
 pub fn Scene.inward(self) -> Vec2<F64> { plane.left_of(@window.vector()) / @window.length() }
 
-// Returns the lower left and upper right corners of the box that holds everything.
-pub fn Scene.bounds(self) -> (Vec2<F64>, Vec2<F64>) {
-  var (low, high) = @inner_bounds()
-  for building in @buildings {
-    (building_low, building_high) = outlines.bounds(building.outline)
-    low = low.min(building_low)
-    high = high.max(building_high)
-  }
-
-  (low, high)
-}
-
-// The same for just the room and the mirrors.
-pub fn Scene.inner_bounds(self) -> (Vec2<F64>, Vec2<F64>) {
-  var (low, high) = outlines.bounds(@room)
-  for mirror in @mirrors {
-    reach = vec2(mirror.radius, mirror.radius)
-    low = low.min(mirror.pivot.vector() - reach)
-    high = high.max(mirror.pivot.vector() + reach)
-  }
-
-  (low, high)
-}
-
-// A distance that leads from anywhere in the scene to well outside it, and out of its picture.
-pub fn Scene.far(self) -> F64 {
-  (low, high) = @bounds()
-  3.0 * (high - low).length()
-}
-
 // The window is cut out of every outline, so it would let light through a part that's just a line.
 fn BuildingEntry.check_thickness(self, window: Segment) {
   if outlines.is_flat_on(@outline.map(place => point_of(place)), window) {

@@ -5,6 +5,7 @@ import markup
 import vectors { vec2 }
 import ./angles { Bearing, Turn }
 import ./beams
+import ./bounds
 import ./day { Day, Slot }
 import ./film { Film, Track }
 import ./plane { Point, Segment }
@@ -108,9 +109,9 @@ fn draw_air(scene: Scene, planned: Day, film: Film, turns: [List<Turn>]) -> Html
     path_data([shadows.sunshine(scene, sun, faces)])
   })
 
-  (low, high) = scene.bounds()
-  corner = Point.nearest((low + high) / 2.0 - vec2(scene.far(), scene.far()))
-  size = (scene.far() * 2.0).round()
+  far = bounds.far(scene)
+  corner = Point.nearest(bounds.of_scene(scene).middle() - vec2(far, far))
+  size = (far * 2.0).round()
   """
     <rect x='{corner.x}' y='{corner.y}' width='{size}' height='{size}' fill='{shade.still}'>{shade.motion}</rect>
     <path id='sunshine' d='{shape.still}' fill='{tint.still}'>{shape.motion}{tint.motion}</path>

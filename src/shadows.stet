@@ -2,6 +2,7 @@
 import vectors { Vec2, vec2 }
 import ./angles { Bearing }
 import ./beams { Beam }
+import ./bounds
 import ./outlines
 import ./plane { Point, Segment }
 import ./scene { Scene }
@@ -90,14 +91,14 @@ fn flood(from: Vector, to: Vector, heading: Vector, reach: F64, walls: [Segment]
 
 // Returns the open air that the sun shines through. It stops at the window.
 pub fn sunshine(scene: Scene, sun: Bearing, mirrors: [Segment]) -> List<Point> {
-  (low, high) = scene.bounds()
+  far = bounds.far(scene)
   toward_sun = angles.direction(sun)
-  sky = (low + high) / 2.0 + toward_sun * scene.far()
-  side = plane.left_of(toward_sun) * scene.far()
+  sky = bounds.of_scene(scene).middle() + toward_sun * far
+  side = plane.left_of(toward_sun) * far
   var obstacles = copy scene.walls
   obstacles.push(scene.window)
   obstacles.extend(mirrors)
-  flood(sky - side, sky + side, -toward_sun, 2.0 * scene.far(), obstacles)
+  flood(sky - side, sky + side, -toward_sun, 2.0 * far, obstacles)
 }
 
 // Returns the parts of the room that a beam lights, with a polygon for each of its strips.
@@ -107,6 +108,6 @@ pub fn indoors(scene: Scene, beam: Beam) -> List<List<Point>> {
   beam.entering.strips.map(lane => {
     from = scene.window.middle() + step * F64(lane.low)
     to = scene.window.middle() + step * F64(lane.high)
-    flood(from, to, beam.heading, scene.far(), walls)
+    flood(from, to, beam.heading, bounds.far(scene), walls)
   })
 }
