@@ -1,5 +1,5 @@
 // The outlines of buildings and of the room, and the walls that they make.
-import vectors { Vec2, vec2 }
+import vectors { Vec2 }
 import ./plane { Point, Segment }
 
 // The corners of a polygon. The last is joined to the first.
@@ -21,13 +21,13 @@ pub fn sides(corners: [Point]) -> List<Segment> {
 }
 
 // Positive if the point is to the left of the line, negative to its right, and 0 on it.
-fn leftness(line: Segment, point: Point) -> Int {
+pub fn leftness(line: Segment, point: Point) -> Int {
   (line.to.x - line.from.x) * (point.y - line.from.y)
     - (line.to.y - line.from.y) * (point.x - line.from.x)
 }
 
 // Grows along the line, from 0 at its start.
-fn progress(line: Segment, point: Point) -> Int {
+pub fn progress(line: Segment, point: Point) -> Int {
   (line.to.x - line.from.x) * (point.x - line.from.x)
     + (line.to.y - line.from.y) * (point.y - line.from.y)
 }
@@ -76,52 +76,6 @@ pub fn orient_opening(outline: Outline, opening: Segment) -> Segment? {
 }
 
 fn reversed(segment: Segment) -> Segment { Segment { from: segment.to, to: segment.from } }
-
-// A side as it's seen from an opening: x is its progress along that, and y is its leftness.
-data Edge { from: Vec2<F64>, to: Vec2<F64> }
-
-// Returns true if, along some length of the opening, light that came from its right would go into
-// the polygon and out again on the opening itself. Cutting the opening out would leave no wall
-// there.
-pub fn is_flat_on(corners: [Point], opening: Segment) -> Bool {
-  edges = sides(corners).map(side => Edge {
-    from: vec2(F64(progress(opening, side.from)), F64(leftness(opening, side.from))),
-    to: vec2(F64(progress(opening, side.to)), F64(leftness(opening, side.to))),
-  })
-
-  // The answer can only change at a corner, or where a side crosses the opening.
-  end = F64(progress(opening, opening.to))
-  var stops: List<F64> = [0.0, end]
-  for Edge { from, to } in edges {
-    stops.push(from.x)
-    if from.y * to.y < 0.0 {
-      stops.push(from.x + (to.x - from.x) * from.y / (from.y - to.y))
-    }
-  }
-
-  stops = stops.filter(x => 0.0 <= x <= end).sorted_by(x => x)
-  stops.dedup()
-
-  // Rounding moves a corner that's drawn on a sloping opening off it, by less than this.
-  millimetre = opening.length()
-  for i in 1..stops.size {
-    x = (stops[i - 1] + stops[i]) / 2.0
-    var layers = 0, is_inside = false
-    for Edge { from, to } in edges {
-      if (from.x > x) == (to.x > x) { continue }
-      if max(from.y.abs(), to.y.abs()) < millimetre {
-        layers += 1
-      } else if from.y + (to.y - from.y) * (x - from.x) / (to.x - from.x) < 0.0 {
-        is_inside = not is_inside
-      }
-    }
-
-    // If the light is inside already, the first layer only leads it out.
-    if layers >= if is_inside { 3 } else { 2 } { return true }
-  }
-
-  false
-}
 
 // The point (x / scale, y / scale), which needn't be on a whole millimetre.
 pub spec data Spot { x: Int, y: Int, scale: Int }

@@ -25,6 +25,9 @@ pub fn Segment.vector(self) -> Vec2<F64> { @to.vector() - @from.vector() }
 pub fn Segment.length(self) -> F64 { @vector().length() }
 pub fn Segment.middle(self) -> Vec2<F64> { (@from.vector() + @to.vector()) / 2.0 }
 
+// Returns the unit vector that points squarely to the segment's left.
+pub fn Segment.leftward(self) -> Vec2<F64> { left_of(@vector()) / @length() }
+
 // Returns the segment's closest point to a place.
 pub fn Segment.nearest(self, place: Vec2<F64>) -> Vec2<F64> {
   share = (place - @from.vector()).dot(@vector()) / @vector().length_squared()

@@ -47,6 +47,12 @@ pub fn at_noon(mirrors: [Text], more_buildings: [Text] = [], scale: F64 = 1.0) -
   yard_json(mirrors, more_buildings, noon_hour, scale)
 }
 
+// Returns the message that a scene is refused with, or "accepted".
+pub fn refusal(source: Str) -> Text {
+  _ = scene.read(source) catch e { return e.message }
+  "accepted"
+}
+
 pub fn yard(mirrors: [Text], more_buildings: [Text] = []) -> Scene {
   scene.read(yard_json(mirrors, more_buildings)) catch e { panic("a bad sample: {e.message}") }
 }

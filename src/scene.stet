@@ -2,6 +2,7 @@
 import json { Json }
 import vectors { Vec2, vec2 }
 import ./angles { Swivel, Turn }
+import ./glass
 import ./outlines { Outline }
 import ./plane { Point, Segment }
 import ./sun { SunPath }
@@ -186,32 +187,22 @@ fn mirror_of(entry: MirrorEntry) -> Mirror {
 }
 
 // Returns the unit vector that points squarely in through the window.
-pub fn Scene.inward(self) -> Vec2<F64> { plane.left_of(@window.vector()) / @window.length() }
+pub fn Scene.inward(self) -> Vec2<F64> { @window.leftward() }
 
-// The window is cut out of every outline, so it would let light through a part that's just a line.
 fn BuildingEntry.check_thickness(self, window: Segment) {
-  if outlines.is_flat_on(@outline.map(place => point_of(place)), window) {
+  if glass.is_under_sheet(window, @outline.map(place => point_of(place))) {
     advice = "draw it clear of the glass"
     fail Invalid { message: "{@name} lies on the window with no thickness: {advice}" }
   }
 }
 
 fn Scene.check_window(self) {
-  // Float error can put a place inside a part with no thickness, but not one that's beside it.
-  just_outside = @window.middle() - @inward()
-  beside = [-0.001, 0.001].map(shift => just_outside + plane.left_of(@inward()) * shift)
-  for solid in @buildings {
-    if not outlines.contains(solid.outline, just_outside) { continue }
-    if not beside.any(place => outlines.contains(solid.outline, place)) { continue }
+  if @buildings.first_where(each => glass.opens_into(@window, each.outline)) is some(solid) {
     fail Invalid { message: "the window opens into {solid.name}: draw the room out to its face" }
   }
 
-  // Rounding to millimetres can leave a sloping window up to 1.5 mm off its wall, which then isn't
-  // cut. Any wall that meets the window is that near to a little of it, and does no harm.
-  covered = @buildings
-    .flat_map(building => outlines.walls(building.outline, @window))
-    .sum(wall => @window.length_beside(wall, gap: 1.5))
-  if covered > max(@window.length() / 50.0, 5.0) {
+  walls = @buildings.flat_map(building => outlines.walls(building.outline, @window))
+  if glass.is_covered_by(@window, walls) {
     fail Invalid { message: "a wall covers the window: make the window's ends corners of it" }
   }
 }

@@ -5,15 +5,10 @@ import ./day
 import ./handover { Policy }
 import ./optics
 import ./picture
-import ./samples { box, mirror, priced, proposed_yard, yard, yard_json }
+import ./samples { box, mirror, priced, proposed_yard, refusal, yard, yard_json }
 import ./sites { Layout, Site }
 import ./sun { Time }
 import ./timetable
-
-fn refusal(source: Str) -> Text {
-  _ = read(source) catch e { return e.message }
-  "accepted"
-}
 
 test "a scene is read into millimetres, with the window cut from both outlines" {
   scene = yard([mirror("a", -3.0004, 2.0, faces: 270, swivel: 30)])
