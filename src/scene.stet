@@ -62,8 +62,10 @@ pub fn Mirror.face(self, turn: Turn) -> Face {
   Face { pivot: @pivot, width: @sweep.width, normal: Normal.of_angle(@swivel.rest + turn) }
 }
 
-// Without the allowance, float error could refuse a mirror that just fits.
-fn Mirror.reach(self) -> F64 { @radius - 0.001 }
+// Without this many millimetres to spare, float error could refuse a mirror that just fits.
+const fit_allowance = 0.001
+
+fn Mirror.reach(self) -> F64 { @radius - fit_allowance }
 
 pub fn are_too_close(earlier: Mirror, later: Mirror) -> Bool {
   (earlier.pivot.vector() - later.pivot.vector()).length() < later.reach() + earlier.radius
@@ -122,13 +124,50 @@ pub data Invalid { message: Text }
 
 // Reads a scene in which every mount is built.
 pub fn read(source: [u8]) -> Scene {
-  proposal = read_proposal(source, requires_all: true)
-  proposal.build(proposal.positions())
+  claim if succeeds {
+    every later in 0..result.mirrors.size {
+      every earlier in 0..later {
+        not are_too_close(result.mirrors[earlier], result.mirrors[later])
+      }
+    }
+  }
+
+  file = decode(source)
+  bare = bare_scene(file)
+  mirrors = file.mirrors.map(entry => mirror_of(entry))
+  for index, mirror in mirrors {
+    bare.check_place(mirror)
+    check_among_mirrors(mirrors[..index], mirror)
+  }
+
+  Scene { ..bare, mirrors }
 }
 
-pub fn read_proposal(source: [u8], requires_all: Bool = false) -> Proposal {
-  file = json.decode_strict<SceneFile>(source) catch e { fail Invalid { message: "{e}" } }
-  room = outline_of("the room", file.room)
+// Reads a scene whose mounts are still to be chosen.
+pub fn read_proposal(source: [u8]) -> Proposal {
+  file = decode(source)
+  bare = bare_scene(file)
+  mounts = file.mirrors.map(entry => Mount {
+    mirror: mirror_of(entry),
+    cost: entry.cost,
+    is_required: entry.required,
+  })
+
+  for index, mount in mounts {
+    bare.check_place(mount.mirror)
+    check_among_mounts(mounts[..index], mount)
+  }
+
+  Proposal { bare, mounts }
+}
+
+fn decode(source: [u8]) -> SceneFile {
+  json.decode_strict<SceneFile>(source) catch e { fail Invalid { message: "{e}" } }
+}
+
+// Returns all of the scene but its mirrors.
+fn bare_scene(file: SceneFile) -> Scene {
+  room = outline_of("the room", corners_of(file.room))
   if not outlines.is_simple(room) {
     fail Invalid { message: "the room's outline is flat, or crosses itself" }
   }
@@ -139,32 +178,25 @@ pub fn read_proposal(source: [u8], requires_all: Bool = false) -> Proposal {
 
   var buildings = List<Building>(), walls = outlines.walls(room, window)
   for entry in file.buildings {
-    entry.check_thickness(window)
-    outline = outline_of(entry.name, entry.outline)
+    // This comes first because a box with no width has only two corners.
+    corners = corners_of(entry.outline)
+    check_thickness(entry.name, corners, window)
+
+    outline = outline_of(entry.name, corners)
     walls.append(outlines.walls(outline, window))
     buildings.push(Building { name: entry.name, outline })
   }
 
-  mounts = file.mirrors.map(entry => Mount {
-    mirror: mirror_of(entry),
-    cost: entry.cost,
-    is_required: entry.required or requires_all,
-  })
-
-  bare = Scene { title: file.title, buildings, room, window, walls, mirrors: [], sun: file.sun }
-  bare.check_window()
-  for index, mount in mounts {
-    bare.check_mirror(mount.mirror)
-    check_against(mounts[..index], mount)
-  }
-
-  Proposal { bare, mounts }
+  check_window(window, buildings)
+  Scene { title: file.title, buildings, room, window, walls, mirrors: [], sun: file.sun }
 }
 
 fn point_of(place: Place) -> Point { Point.nearest(vec2(place[0], place[1]) * 1000.0) }
 
-fn outline_of(name: Str, places: [Place]) -> Outline {
-  outlines.from_corners(places.map(place => point_of(place)))
+fn corners_of(places: [Place]) -> List<Point> { places.map(place => point_of(place)) }
+
+fn outline_of(name: Str, take corners: List<Point>) -> Outline {
+  outlines.from_corners(corners)
     else fail Invalid { message: "{name} needs at least three corners" }
 }
 
@@ -189,25 +221,25 @@ fn mirror_of(entry: MirrorEntry) -> Mirror {
 // Returns the unit vector that points squarely in through the window.
 pub fn Scene.inward(self) -> Vec2<F64> { @window.leftward() }
 
-fn BuildingEntry.check_thickness(self, window: Segment) {
-  if glass.is_under_sheet(window, @outline.map(place => point_of(place))) {
+fn check_thickness(name: Str, corners: [Point], window: Segment) {
+  if glass.is_under_sheet(window, corners) {
     advice = "draw it clear of the glass"
-    fail Invalid { message: "{@name} lies on the window with no thickness: {advice}" }
+    fail Invalid { message: "{name} lies on the window with no thickness: {advice}" }
   }
 }
 
-fn Scene.check_window(self) {
-  if @buildings.first_where(each => glass.opens_into(@window, each.outline)) is some(solid) {
+fn check_window(window: Segment, buildings: [Building]) {
+  if buildings.first_where(each => glass.opens_into(window, each.outline)) is some(solid) {
     fail Invalid { message: "the window opens into {solid.name}: draw the room out to its face" }
   }
 
-  walls = @buildings.flat_map(building => outlines.walls(building.outline, @window))
-  if glass.is_covered_by(@window, walls) {
+  walls = buildings.flat_map(building => outlines.walls(building.outline, window))
+  if glass.is_covered_by(window, walls) {
     fail Invalid { message: "a wall covers the window: make the window's ends corners of it" }
   }
 }
 
-fn Scene.check_mirror(self, mirror: Mirror) {
+fn Scene.check_place(self, mirror: Mirror) {
   pivot = mirror.pivot.vector()
   if outlines.contains(@room, pivot) {
     fail Invalid { message: "mirror {mirror.name} is inside the room" }
@@ -223,16 +255,39 @@ fn Scene.check_mirror(self, mirror: Mirror) {
   }
 }
 
-fn check_against(earlier: [Mount], mount: Mount) {
+fn check_among_mirrors(earlier: [Mirror], mirror: Mirror) {
+  claim if succeeds {
+    every other in earlier { not are_too_close(other, mirror) }
+  }
+
+  for other in earlier {
+    check_names(other, mirror)
+    check_spacing(other, mirror)
+  }
+}
+
+// Mounts may be alternatives for one spot, unless both have to be built.
+fn check_among_mounts(earlier: [Mount], mount: Mount) {
   claim if succeeds {
     every other in earlier { not must_clash(other, mount) }
   }
 
-  name = mount.mirror.name
   for other in earlier {
-    if other.mirror.name == name { fail Invalid { message: "two mirrors are named {name}" } }
-    if other.is_required and mount.is_required and are_too_close(other.mirror, mount.mirror) {
-      fail Invalid { message: "mirrors {other.mirror.name} and {name} are too close to swing" }
-    }
+    check_names(other.mirror, mount.mirror)
+    if other.is_required and mount.is_required { check_spacing(other.mirror, mount.mirror) }
+  }
+}
+
+fn check_names(earlier: Mirror, later: Mirror) {
+  if earlier.name == later.name {
+    fail Invalid { message: "two mirrors are named {later.name}" }
+  }
+}
+
+fn check_spacing(earlier: Mirror, later: Mirror) {
+  claim succeeds == not are_too_close(earlier, later)
+
+  if are_too_close(earlier, later) {
+    fail Invalid { message: "mirrors {earlier.name} and {later.name} are too close to swing" }
   }
 }
