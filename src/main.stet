@@ -11,6 +11,7 @@ import ./handover { Policy }
 import ./picture
 import ./prices
 import ./scene { Scene }
+import ./scene_file
 import ./timetable
 
 // Relays sunlight to a window by swiveling mirrors. Saves an animation of the day, and prints its
@@ -33,7 +34,7 @@ type LightPercent = F64 where 0.0001 <= it <= 100.0, "must be 0.0001 to 100"
 type Seconds = F64 where 0.1 <= it <= 86_400.0, "must be 0.1 to 86,400"
 
 // This reads its own text, so that even a value that isn't a number is told the range.
-data Facing { degrees: scene.Facing }
+data Facing { degrees: scene_file.Facing }
 
 Facing is Shown {
   fn text(self) -> Text { "{@degrees}" }
@@ -42,7 +43,9 @@ Facing is Shown {
 Facing is FromText {
   misfit = "must be -360 to 360 degrees"
 
-  fn read(text: Str) -> Facing? { Facing { degrees: try scene.Facing.of(try text.to_float()) } }
+  fn read(text: Str) -> Facing? {
+    Facing { degrees: try scene_file.Facing.of(try text.to_float()) }
+  }
 }
 
 fn Facing.bearing(self) -> Bearing { angles.bearing(angles.from_degrees(@degrees)) }

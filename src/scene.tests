@@ -1,4 +1,5 @@
 import tasks
+import vectors { vec2 }
 import ./day
 import ./handover { Policy }
 import ./picture
