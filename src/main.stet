@@ -11,7 +11,6 @@ import ./handover { Policy }
 import ./picture
 import ./prices
 import ./scene { Scene }
-import ./scene_file
 import ./timetable
 
 // Relays sunlight to a window by swiveling mirrors. Saves an animation of the day, and prints its
@@ -26,29 +25,30 @@ data Options {
   seconds: Seconds = 40.0,  // how long the animation takes
   budget: Budget?,          // build only the best mounts that cost at most this much in all
   goal: Goal?,              // what --budget buys the most of, which is minutes if left out
-  stow: Facing?,            // turn idle mirrors to face this way, where 270 and -90 are down
+  stow: StowAngle?,         // turn idle mirrors to face this way, where 270 and -90 are down
 } where budget is not none or goal is none, "--for needs --budget"
 
 type MarginPercent = F64 where 0.0 <= it <= 10_000_000.0, "must be 0 to 10,000,000"
 type LightPercent = F64 where 0.0001 <= it <= 100.0, "must be 0.0001 to 100"
 type Seconds = F64 where 0.1 <= it <= 86_400.0, "must be 0.1 to 86,400"
+type StowDegrees = F64 where -360.0 <= it <= 360.0
 
 // This reads its own text, so that even a value that isn't a number is told the range.
-data Facing { degrees: scene_file.Facing }
+data StowAngle { degrees: StowDegrees }
 
-Facing is Shown {
+StowAngle is Shown {
   fn text(self) -> Text { "{@degrees}" }
 }
 
-Facing is FromText {
+StowAngle is FromText {
   misfit = "must be -360 to 360 degrees"
 
-  fn read(text: Str) -> Facing? {
-    Facing { degrees: try scene_file.Facing.of(try text.to_float()) }
+  fn read(text: Str) -> StowAngle? {
+    StowAngle { degrees: try StowDegrees.of(try text.to_float()) }
   }
 }
 
-fn Facing.bearing(self) -> Bearing { angles.bearing(angles.from_degrees(@degrees)) }
+fn StowAngle.bearing(self) -> Bearing { angles.bearing(angles.from_degrees(@degrees)) }
 
 Options is cli.Cli {
   scene as "SCENE",
@@ -127,21 +127,21 @@ pub fn main() -> u8 {
   options = cli.read<Options>("sunlight") catch e { return cli.report(e) }
   if options.objection() is some(reason) { return complain(2, reason) }
   source = io.read(options.scene.path()) catch e { return complain(2, "{e}") }
-  (section, price_table) = options.choose(source) catch e {
+  (built, price_table) = options.choose(source) catch e {
     return match e {
       scene.Invalid(invalid) => complain(1, "{options.scene.text()}: {invalid.message}")
       Refusal(refusal) => complain(1, explain(refusal))
     }
   }
 
-  planned = day.plan(section, options.policy(), options.max_mirrors)
+  planned = day.plan(built, options.policy(), options.max_mirrors)
   stow = options.stow?.bearing()
-  svg = picture.draw(section, planned, options.seconds, stow)
+  svg = picture.draw(built, planned, options.seconds, stow)
 
   // Planning can take minutes, and a file may have been put there since.
   if options.objection() is some(reason) { return complain(2, reason) }
   io.save_or_print(options.svg.path(), add => add(svg)) catch e { return complain(3, "{e}") }
-  io.with_stdout(print => print(timetable.report(section, planned, stow) + price_table)) catch e {
+  io.with_stdout(print => print(timetable.report(built, planned, stow) + price_table)) catch e {
     return complain(3, "the timetable is incomplete: {e}")
   }
 

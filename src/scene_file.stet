@@ -7,7 +7,7 @@ import ./sun { SunPath }
 type Metres = F64 where -10_000.0 <= it <= 10_000.0, "must be within 10,000 metres of 0"
 pub type Place = [Metres; 2]
 type Width = F64 where 0.01 <= it <= 10_000.0, "must be 0.01 to 10,000 metres"
-pub type Facing = F64 where -360.0 <= it <= 360.0, "must be -360 to 360 degrees"
+type Facing = F64 where -360.0 <= it <= 360.0, "must be -360 to 360 degrees"
 type Swing = F64 where 0.0 <= it <= 180.0, "must be 0 to 180 degrees"
 type Share = F64 where 0.0 < it <= 1.0, "must be above 0, and at most 1"
 pub type Cost = Int where 1 <= it <= 1_000_000, "must be 1 to 1,000,000"
