@@ -146,13 +146,13 @@ const chart_height = 76.0
 
 // The light at the window through the day, with a cursor at the present minute.
 pub fn chart(planned: Day, film: Film, ranked: [Share], width: F64) -> Html {
-  peak = planned[film.still].duty?.light else 0
+  peak = planned[film.still].duty?.job.light else 0
   var marks = List<Html>()
   for spell in spells.of_day(planned) {
     :lit(chain) = spell.state else continue
     var outline = "M{x_of(film, spell.start, width)} {chart_height}"
     for minute in spell.start..spell.end {
-      light = planned[minute].duty?.light else panic("a lit spell is lit throughout")
+      light = planned[minute].duty?.job.light else panic("a lit spell is lit throughout")
       y = chart_height - (chart_height - 22.0) * F64(light) / F64(peak)
       outline.add("V{y.round_to(1)}H{x_of(film, minute + 1, width)}")
     }

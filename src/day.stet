@@ -10,22 +10,22 @@ import ./search
 // How a chain came to have the job in a given minute.
 pub type Cause = kept | ended_darkness | replaced_failed | beat_margin
 
-// `route` is the chain's position in the network.
-pub data Duty { route: Size, chain: Chain, cause: Cause, light: Light, beam: Beam }
+// Which chain has the job in one minute, and why. `route` is the chain's position in the network.
+pub data Job { route: Size, cause: Cause, light: Light }
+
+// A job whose beam has been traced.
+pub data Duty { job: Job, chain: Chain, beam: Beam }
 
 // One minute. It's night if there's no sun, and dark if there's no duty.
 pub data Slot { sun: Bearing?, duty: Duty? }
 
 pub type Day = List<Slot> where it.size == minutes_per_day
 
-// A duty whose beam is still to be traced.
-data Job { route: Size, cause: Cause, light: Light }
-
 pub fn plan(scene: Scene, policy: Policy, max_mirrors: Int) -> Day {
   // Designs are scored by the quicker function, so the two have to agree.
   claim every minute, slot in result {
     light_by_minute(scene, policy, max_mirrors).size == result.size
-      and light_by_minute(scene, policy, max_mirrors)[minute] == slot.duty?.light
+      and light_by_minute(scene, policy, max_mirrors)[minute] == slot.duty?.job.light
   }
 
   (suns, network) = prepare(scene, policy, max_mirrors)
@@ -45,32 +45,23 @@ fn prepare(scene: Scene, policy: Policy, max_mirrors: Int) -> (List<Bearing?>, N
   (suns, network)
 }
 
-spec fn job_of(traced: Duty?) -> Job? {
-  duty = traced else return none
-  Job { route: duty.route, cause: duty.cause, light: duty.light }
-}
-
 spec fn held_before(jobs: [Job?], minute: Int) -> Size? {
   if 0 < minute <= jobs.size { jobs[minute - 1]?.route } else { none }
 }
 
-spec fn route_before(slots: [Slot], minute: Int) -> Size? {
-  if 0 < minute <= slots.size { slots[minute - 1].duty?.route } else { none }
-}
-
 // The handover rules, for a minute of daylight. `lights` has what each route would bring in it.
 spec fn is_fair(policy: Policy, lights: [Light], before: Size?, now: Job?) -> Bool {
-  duty = now else return every light in lights { light < policy.minimum }
-  duty.route < lights.size
-    and duty.light == lights[duty.route]
-    and duty.light >= policy.minimum
+  job = now else return every light in lights { light < policy.minimum }
+  job.route < lights.size
+    and job.light == lights[job.route]
+    and job.light >= policy.minimum
     and if before is some(held) and held < lights.size and handover.holds_on(policy, lights, held) {
-      duty.route == held and duty.cause == :kept
+      job.route == held and job.cause == :kept
     } else {
-      (every light in lights { light <= duty.light }) and match before {
-        none => duty.cause == :ended_darkness
+      (every light in lights { light <= job.light }) and match before {
+        none => job.cause == :ended_darkness
         some(held) => held < lights.size
-          and duty.cause
+          and job.cause
             == if lights[held] < policy.minimum { :replaced_failed } else { :beat_margin }
       }
     }
@@ -79,7 +70,7 @@ spec fn is_fair(policy: Policy, lights: [Light], before: Size?, now: Job?) -> Bo
 fn play(scene: Scene, network: Network, policy: Policy, suns: [Bearing?]) -> List<Slot> {
   claim result.size == suns.size and every minute, slot in result { slot.sun == suns[minute] }
   claim every minute, slot in result {
-    job_of(slot.duty) == assign(scene, network, policy, suns)[minute]
+    slot.duty?.job == assign(scene, network, policy, suns)[minute]
   }
 
   // Each minute follows from the one before it, and the night is dark.
@@ -88,8 +79,8 @@ fn play(scene: Scene, network: Network, policy: Policy, suns: [Bearing?]) -> Lis
       some(bearing) => is_fair(
         policy,
         network.lights(scene, bearing),
-        route_before(result, minute),
-        job_of(slot.duty),
+        held_before(result.map(each => each.duty?.job), minute),
+        slot.duty?.job,
       )
       none => slot.duty is none
     }
@@ -98,7 +89,7 @@ fn play(scene: Scene, network: Network, policy: Policy, suns: [Bearing?]) -> Lis
   // The beam is the chosen chain's, for that minute's sun, and has been through trace's checks.
   claim every slot in result {
     if slot.sun is some(bearing) and slot.duty is some(duty) {
-      duty.chain == network.chain(duty.route)
+      duty.chain == network.chain(duty.job.route)
         and beams.trace(scene, duty.chain, bearing) is some(beam)
         and identical(duty.beam, beam)
     }
@@ -112,13 +103,13 @@ fn play(scene: Scene, network: Network, policy: Policy, suns: [Bearing?]) -> Lis
 }
 
 fn duty_of(scene: Scene, network: Network, sighted: Bearing?, assigned: Job?) -> Duty? {
-  claim job_of(result) == assigned
+  claim result?.job == assigned
 
   job = try assigned
   chain = network.chain(job.route)
   bearing = sighted else panic("the night is dark")
   beam = beams.trace(scene, chain, bearing) else panic("a chain that brings light can be aimed")
-  Duty { route: job.route, chain, cause: job.cause, light: job.light, beam }
+  Duty { job, chain, beam }
 }
 
 fn assign(scene: Scene, network: Network, policy: Policy, suns: [Bearing?]) -> List<Job?> {

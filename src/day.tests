@@ -7,7 +7,7 @@ import ./timetable
 import ./yards { random_yard }
 
 fn handovers(day: Day) -> Int {
-  day.count(slot => slot.duty is some(duty) and duty.cause != :kept)
+  day.count(slot => slot.duty is some(duty) and duty.job.cause != :kept)
 }
 
 test "a mirror takes the job when the shadow leaves it, and direct sun takes it later" {
@@ -16,7 +16,7 @@ test "a mirror takes the job when the shadow leaves it, and direct sun takes it 
   expect day[9 * 60].sun is not none and day[9 * 60].duty is none
   expect day[12 * 60].duty?.chain == [0]
   expect day[16 * 60].duty?.chain == []
-  expect day.filter_map(slot => slot.duty?.cause).filter(cause => cause != :kept)
+  expect day.filter_map(slot => slot.duty?.job.cause).filter(cause => cause != :kept)
     == [:ended_darkness, :beat_margin]
 }
 
@@ -25,7 +25,7 @@ test "with a huge margin, a chain keeps the job until it fails" {
   day = plan(scene, Policy { minimum: 10_000, margin: 1_000_000 }, 4)
   expect handovers(day) == 2
   expect day[14 * 60].duty?.chain == [0]  // The sun is at 120°, and the mirror at its limit.
-  expect day[14 * 60 + 1].duty?.cause == :replaced_failed
+  expect day[14 * 60 + 1].duty?.job.cause == :replaced_failed
 }
 
 type Percent = Int where 1 <= it <= 40
@@ -51,19 +51,19 @@ test "all day, a chain is kept until it fails or is beaten, and no light is pass
       continue
     }
 
-    expect duty.light >= minimum and duty.light == light_of(scene, duty.chain, bearing)
+    expect duty.job.light >= minimum and duty.job.light == light_of(scene, duty.chain, bearing)
     before = day[minute - 1].duty else {
-      expect duty.cause == :ended_darkness and duty.light == best
+      expect duty.job.cause == :ended_darkness and duty.job.light == best
       continue
     }
 
     light = light_of(scene, before.chain, bearing)
     is_beaten = best > light and best * 100 >= light * (99 + margin)
     if light >= minimum and not is_beaten {
-      expect duty.chain == before.chain and duty.cause == :kept
+      expect duty.chain == before.chain and duty.job.cause == :kept
     } else {
-      expect duty.light == best
-      expect duty.cause == if light < minimum { :replaced_failed } else { :beat_margin }
+      expect duty.job.light == best
+      expect duty.job.cause == if light < minimum { :replaced_failed } else { :beat_margin }
     }
   }
 }
@@ -175,8 +175,9 @@ fn expect_model_day(scene: Scene, minimum: Light, margin_percent: Percent?, most
       some(held) => (copy held, Cause.kept)
     }
 
-    expect slot.duty.map(duty => (Offer { chain: duty.chain, light: duty.light }, duty.cause))
-      == (expected, cause)
+    expect slot.duty.map(
+      duty => (Offer { chain: duty.chain, light: duty.job.light }, duty.job.cause)
+    ) == (expected, cause)
     before = expected.chain
   }
 }
@@ -233,5 +234,5 @@ test "the light of each minute is the same whether or not its beam is traced" (
   scene = sites.generate(layout, seed).scene()
   policy = Policy { minimum: least * 1000, margin: (margin - 1) * 100 }
   expect light_by_minute(scene, policy, most)
-    == plan(scene, policy, most).map(slot => slot.duty?.light)
+    == plan(scene, policy, most).map(slot => slot.duty?.job.light)
 }

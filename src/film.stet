@@ -17,7 +17,8 @@ pub data Track { still: Text, motion: Html }
 pub fn Film.new(planned: Day, seconds: F64) -> Film {
   sunrise = planned.find_where(slot => slot.sun is not none) else 0
   sunset = planned.find_last_where(slot => slot.sun is not none) else minutes_per_day - 1
-  brightest = planned.find_max_by(slot => slot.duty?.light else 0) else panic("a day has minutes")
+  brightest =
+    planned.find_max_by(slot => slot.duty?.job.light else 0) else panic("a day has minutes")
   Film {
     start: max(sunrise - twilight_minutes, 0),
     end: min(sunset + 1 + twilight_minutes, minutes_per_day),

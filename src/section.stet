@@ -164,7 +164,7 @@ fn draw_buildings(scene: Scene, line: F64, hatching: Literal) -> Html {
 
 fn draw_room_light(scene: Scene, planned: Day, film: Film) -> Html {
   glow = film.track(:opacity, minute => {
-    light = F64(planned[minute].duty?.light else 0) / 1e6
+    light = F64(planned[minute].duty?.job.light else 0) / 1e6
     "{(light.sqrt() * 0.95).round_to(2)}"
   })
 

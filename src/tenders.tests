@@ -79,7 +79,7 @@ pub fn Tender.outcome(self, built: [Size], policy: Policy, max_mirrors: Int) -> 
   for slot in day.plan(alone, policy, max_mirrors) {
     duty = slot.duty else continue
     lit += 1
-    millionths += duty.light
+    millionths += duty.job.light
   }
 
   sun_tenths = millionths / 100_000 + if millionths % 100_000 >= 50_000 { 1 } else { 0 }

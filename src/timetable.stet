@@ -59,9 +59,9 @@ fn spell_row(scene: Scene, planned: Day, spell: Spell) -> List<Text> {
   to = "{Time { minutes: spell.end }}"
   what = describe(scene, spell.state, name => name)
   first = planned[spell.start].duty else return [from, to, "{spell.minutes()}", "dark", "", what]
-  lights = planned[spell.start..spell.end].filter_map(slot => slot.duty?.light).sorted()
+  lights = planned[spell.start..spell.end].filter_map(slot => slot.duty?.job.light).sorted()
   range = span(percent(lights[0]), percent(lights[lights.size - 1]))
-  [from, to, "{spell.minutes()}", "lit", range, what, explain(first.cause)]
+  [from, to, "{spell.minutes()}", "lit", range, what, explain(first.job.cause)]
 }
 
 fn mirror_table(scene: Scene, planned: Day, stow: Bearing?) -> Text {
