@@ -106,7 +106,7 @@ fn propose(scene: Scene, chain: Chain, sun: Bearing) -> Beam? {
     at => optics.leg(
       scene,
       if at == 0 { :sun(sun) } else { :mirror(chain[at - 1]) },
-      if at == chain.size { :window } else { :mirror(chain[at]) },
+      chains.target_of(chain, at),
     ),
   )
 

@@ -1,6 +1,7 @@
 // Chains of mirrors, and how much light each one brings.
 import ./angles { Bearing }
-import ./optics { Leg }
+import ./leg_table { LegTable }
+import ./optics { Leg, Target }
 import ./scene { Scene }
 
 // In millionths of what the sun would bring if it shone squarely on the whole window.
@@ -9,8 +10,8 @@ pub type Light = Int where 0 <= it <= 1_000_000
 // Mirrors, in the order that light meets them. Direct sun is the empty chain.
 pub type Chain = List<Size>
 
-// From each mirror to each other one, and in its own place to the window.
-pub type Legs = List<List<Leg>>
+// From each mirror to each other one, and to the window.
+pub type Legs = LegTable<Leg>
 
 // From the sun to the window, and to each mirror. These are the only legs that move.
 pub data Sunbeams { direct: Leg, to_mirrors: List<Leg> }
@@ -19,14 +20,12 @@ pub data Sunbeams { direct: Leg, to_mirrors: List<Leg> }
 pub data Network { legs: Legs, routes: List<Chain> }
 
 pub fn legs_of(scene: Scene) -> Legs {
-  count = scene.mirrors.size
-  List.filled_by(
-    count,
-    from => List.filled_by(
-      count,
-      to => optics.leg(scene, :mirror(from), if to == from { :window } else { :mirror(to) }),
-    ),
-  )
+  LegTable.filled_by(scene.mirrors.size, (from, target) => optics.leg(scene, :mirror(from), target))
+}
+
+// Returns where one of a chain's legs ends. Leg 0 comes from the sun.
+pub fn target_of(chain: Chain, leg: Size) -> Target {
+  if leg == chain.size { :window } else { :mirror(chain[leg]) }
 }
 
 pub fn Sunbeams.new(scene: Scene, sun: Bearing) -> Sunbeams {
@@ -58,7 +57,7 @@ pub fn light_through(scene: Scene, legs: Legs, sunbeams: Sunbeams, chain: Chain)
   }
 
   for at, index in chain {
-    leaving = legs[index][chain.get(at + 1) else index]
+    leaving = legs.at(index, target_of(chain, leg: at + 1))
     arriving = optics.relay(scene.mirrors[index], arriving, leaving) else return 0
   }
 

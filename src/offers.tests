@@ -2,7 +2,7 @@
 import ./angles { Bearing }
 import ./chains { Chain, Network }
 import ./lanes { Lanes }
-import ./optics { Leg }
+import ./optics { Leg, Target }
 import ./scene { Scene }
 
 pub data Offer { chain: Chain, light: Int }
@@ -12,19 +12,26 @@ fn follow(scene: Scene, chain: Chain, arriving: Leg, open: Lanes, most: Int) -> 
   var found = List<Offer>()
   if open.width() == 0 or chain.size > most { return found }
   last = chain[chain.size - 1]
-  for next in 0..scene.mirrors.size {
-    if next != last and chain.has(next) { continue }
-    leaving = optics.leg(scene, :mirror(last), if next == last { :window } else { :mirror(next) })
+  for target in targets_after(scene, chain) {
+    leaving = optics.leg(scene, :mirror(last), target)
     bounce = optics.bounce(scene.mirrors[last], arriving, leaving) else continue
     left = open.overlap(bounce.caught).flipped().overlap(leaving.open)
-    if next == last {
-      found.push(offer(scene, chain, left))
-    } else {
-      found.append(follow(scene, chain + [next], leaving, left, most))
+    match target {
+      :window => found.push(offer(scene, chain, left))
+      :mirror(next) => found.append(follow(scene, chain + [next], leaving, left, most))
     }
   }
 
   found
+}
+
+fn targets_after(scene: Scene, chain: Chain) -> List<Target> {
+  var targets: List<Target> = [:window]
+  for next in 0..scene.mirrors.size {
+    if not chain.has(next) { targets.push(:mirror(next)) }
+  }
+
+  targets
 }
 
 fn offer(scene: Scene, chain: Chain, open: Lanes) -> Offer {

@@ -4,7 +4,8 @@
 // Only a chain's first leg follows the sun, so a survey, backward from the window, serves all day.
 import ./chains { Legs, Light, gain_of, light_of }
 import ./lanes { Lanes }
-import ./optics
+import ./leg_table { LegTable }
+import ./optics { Target }
 import ./scene { Scene }
 
 // Covers some ways to the window that start down one leg, and use this many mirrors. They may come
@@ -18,10 +19,10 @@ pub data Prospect {
 }
 
 // For each of the Legs, with the fewest mirrors first.
-pub type Prospects = List<List<List<Prospect>>>
+pub type Prospects = LegTable<List<Prospect>>
 
 // The prospects of one length, by their leg.
-type Round = Map<(Size, Size), List<Prospect>>
+type Round = Map<(Size, Target), List<Prospect>>
 
 // Returns the most light that could arrive of a beam this wide that came by the mirrors `before`.
 pub fn Prospect.light(self, scene: Scene, before: [Size], width: Int) -> Light {
@@ -76,17 +77,16 @@ pub fn survey(
   watched: [Size],
   most_apart: Size = 32,
 ) -> Prospects {
-  count = scene.mirrors.size
-  var found = List.filled(count, List.filled(count, List<Prospect>())), round = Round()
+  var found = LegTable.filled_by(scene.mirrors.size, (_, _) => List<Prospect>()), round = Round()
   for last, mirror in scene.mirrors {
-    (open, gain) = (legs[last][last].open, mirror.reflectivity)
+    (open, gain) = (legs.at(last, :window).open, mirror.reflectivity)
     var ending = Prospect { mirrors: 1, open, gain, worth: F64(open.width()) * gain, uses: [] }
     ending.note_use(last, watched)
-    round[(last, last)] = [ending]
+    round[(last, :window)] = [ending]
   }
 
   for length in 1..=longest {
-    for (from, to), rivals in round { found[from][to].extend(rivals) }
+    for (from, target), rivals in round { found.at(from, target).extend(rivals) }
     if length == longest { break }
     round = next_round(scene, legs, round, found, minimum, watched)
     for _, edit rivals in round { condense(edit rivals, most_apart) }
@@ -105,19 +105,21 @@ fn next_round(
   watched: [Size],
 ) -> Round {
   var longer = Round()
-  for (from, to), rivals in round {
+  for (from, target), rivals in round {
+    leaving = legs.at(from, target)
     for previous, mirror in scene.mirrors {
-      arriving = legs[previous][from]
-      if previous == from or previous == to or arriving.open.strips.is_empty() { continue }
-      bounce = optics.bounce(scene.mirrors[from], arriving, legs[from][to]) else continue
+      if previous == from { continue }
+      arriving = legs.at(previous, :mirror(from))
+      if arriving.open.strips.is_empty() or target == :mirror(previous) { continue }
+      bounce = optics.bounce(scene.mirrors[from], arriving, leaving) else continue
       caught = arriving.open.overlap(bounce.caught)
       for prospect in rivals {
         if prospect.uses.has(previous) { continue }
         var fed = prospect.fed(caught, mirror.reflectivity)
         if fed.light(scene, [], fed.open.width()) < minimum { continue }
         fed.note_use(previous, watched)
-        if found[previous][from].any(shorter => shorter.outdoes(fed)) { continue }
-        admit(edit longer.get_or_insert((previous, from), []), fed)
+        if found.at(previous, :mirror(from)).any(shorter => shorter.outdoes(fed)) { continue }
+        admit(edit longer.get_or_insert((previous, :mirror(from)), []), fed)
       }
     }
   }

@@ -42,9 +42,9 @@ fn expect_promises(scene: Scene, degrees: SunDegrees, watched: [Size], most_apar
     if chain.is_empty() or offer.light < 1000 { continue }
     var leg = optics.leg(scene, :sun(sun), :mirror(chain[0]))
     for at, from in chain {
-      to = chain.get(at + 1) else from
-      leg = optics.relay(scene.mirrors[from], leg, legs[from][to]) else panic("it's lit")
-      expect surveyed[from][to].any(prospect => {
+      target = chains.target_of(chain, leg: at + 1)
+      leg = optics.relay(scene.mirrors[from], leg, legs.at(from, target)) else panic("it's lit")
+      expect surveyed.at(from, target).any(prospect => {
         width = leg.open.overlap(prospect.open).width()
         prospect.mirrors <= chain.size - at
           and prospect.can_follow(chain[..at])

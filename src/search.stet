@@ -6,8 +6,8 @@
 // and surveys again with a watch on the mirror that was most to blame.
 import ./angles { Bearing }
 import ./chains { Chain, Legs, Light, Network, Sunbeams }
-import ./optics { Leg }
-import ./prospects { Prospects }
+import ./optics { Leg, Target }
+import ./prospects { Prospect, Prospects }
 import ./scene { Scene }
 
 // A mirror can't face two ways at once, so a chain that comes back to one is no use.
@@ -32,18 +32,18 @@ data Best { light: Int, chain: Chain }
 // The most light that a chain could end up with, and the fewest mirrors that could bring that much.
 data Hope { light: Light, mirrors: Size }
 
-// As in Legs, `next` is the same mirror again for the step to the window.
-data Step { next: Size, leaving: Leg, hope: Hope }
+// One way on from a chain's last mirror. `leaving` has just the light that would take it.
+data Step { target: Target, leaving: Leg, hope: Hope }
 
 // For each mirror, how often the likeliest way on came back to it. The search stops once it has no
 // `patience` left for more.
 data Letdowns { by_mirror: List<Int>, patience: Int }
 
 // It takes about as long to find a chain's next steps as to feed a prospect from each mirror.
-fn Letdowns.new(surveyed: Prospects) -> Letdowns {
+fn Letdowns.new(scene: Scene, surveyed: Prospects) -> Letdowns {
   Letdowns {
-    by_mirror: List.filled(surveyed.size, 0),
-    patience: surveyed.sum(from => from.sum(ahead => ahead.size)),
+    by_mirror: List.filled(scene.mirrors.size, 0),
+    patience: surveyed.sum(ahead => ahead.size),
   }
 }
 
@@ -64,7 +64,7 @@ pub fn network(scene: Scene, suns: [Bearing], max_mirrors: Int, minimum: Light) 
   longest = min(max_mirrors, scene.mirrors.size)
   var watched = List<Size>()
   var surveyed = prospects.survey(scene, legs, longest, minimum, watched)
-  var letdowns = Letdowns(surveyed), routes: List<Chain> = [[]], latest = Chain()
+  var letdowns = Letdowns(scene, surveyed), routes: List<Chain> = [[]], latest = Chain()
   for sun in suns {
     loop {
       search = Search { scene, legs, prospects: surveyed, sunbeams: Sunbeams(scene, sun), longest }
@@ -74,7 +74,7 @@ pub fn network(scene: Scene, suns: [Bearing], max_mirrors: Int, minimum: Light) 
       // No step comes back to a watched mirror, so this is a new one each time.
       watched.push(letdowns.by_mirror.find_max_by(count => count) else panic("one was blamed"))
       surveyed = prospects.survey(scene, legs, longest, minimum, watched)
-      letdowns = Letdowns(surveyed)
+      letdowns = Letdowns(scene, surveyed)
     }
 
     if not routes.has(latest) { routes.push(latest) }
@@ -118,17 +118,17 @@ fn Search.follow(self, start: Chain, arriving: Leg, edit best: Best, edit letdow
 
   for rank, step in @steps(start, arriving, best.light) {
     if letdowns.are_too_many() { return }
-    if step.next == start.last() {
+    :mirror(next) = step.target else {
       @consider(start, edit best)
       continue
     }
 
-    longer = copy start + [step.next]
+    longer = copy start + [next]
     if not best.could_lose_to(longer, step.hope) { continue }
-    if not start.has(step.next) {
+    if not start.has(next) {
       @follow(longer, step.leaving, edit best, edit letdowns)
     } else if rank == 0 {
-      letdowns.blame(step.next)
+      letdowns.blame(next)
     }
   }
 }
@@ -139,21 +139,30 @@ fn Search.steps(self, start: Chain, arriving: Leg, needed: Int) -> List<Step> {
   width = arriving.open.width()
   if width == 0 { return steps }
   (before, last) = (start[..start.size - 1], start[start.size - 1])
-  for next, ahead in @prospects[last] {
-    // Most legs couldn't do it even if they took the whole beam, and needn't be aimed at.
-    if ahead.all(prospect => prospect.light(@scene, before, width) < needed) { continue }
-    leaving = optics.relay(@scene.mirrors[last], arriving, @legs[last][next]) else continue
-    var hope = Hope { light: 0, mirrors: 0 }
-    for prospect in ahead {
-      mirrors = before.size + prospect.mirrors
-      if mirrors > @longest { break }
-      if not prospect.can_follow(before) { continue }
-      light = prospect.light(@scene, before, leaving.open.overlap(prospect.open).width())
-      if light > hope.light { hope = Hope { light, mirrors } }
-    }
+  @prospects.each_from(last, (target, ahead) => {
+    if ahead.is_empty() { return }
 
-    if hope.light > 0 and hope.light >= needed { steps.push(Step { next, leaving, hope }) }
-  }
+    // Most legs couldn't do it even if they took the whole beam, and needn't be aimed at.
+    if ahead.all(prospect => prospect.light(@scene, before, width) < needed) { return }
+    leaving = optics.relay(@scene.mirrors[last], arriving, @legs.at(last, target)) else return
+    hope = @hope_of(before, leaving, ahead)
+    if hope.light > 0 and hope.light >= needed { steps.push(Step { target, leaving, hope }) }
+  })
 
   steps.sorted_by(step => (-step.hope.light, step.hope.mirrors))
+}
+
+// `leaving` has the light that came by the mirrors `before` and one more, and `ahead` has the
+// prospects of that leg.
+fn Search.hope_of(self, before: [Size], leaving: Leg, ahead: [Prospect]) -> Hope {
+  var hope = Hope { light: 0, mirrors: 0 }
+  for prospect in ahead {
+    mirrors = before.size + prospect.mirrors
+    if mirrors > @longest { break }
+    if not prospect.can_follow(before) { continue }
+    light = prospect.light(@scene, before, leaving.open.overlap(prospect.open).width())
+    if light > hope.light { hope = Hope { light, mirrors } }
+  }
+
+  hope
 }
