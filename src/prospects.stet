@@ -133,14 +133,21 @@ fn admit(edit rivals: List<Prospect>, take prospect: Prospect) {
   rivals.push(prospect)
 }
 
+// Of each group of rivals that use the same watched mirrors, keeps the `most_apart` that are worth
+// the most. The last of those absorbs the rest, so that none promises too little.
 fn condense(edit rivals: List<Prospect>, most_apart: Size) {
   if rivals.size <= most_apart { return }
   rivals.sort_by(rival => (rival.uses[..], -rival.worth))
-  for rival in take rivals.split_off(most_apart) {
-    if rivals[rivals.size - most_apart].uses == rival.uses {
-      rivals[rivals.size - 1].absorb(rival)
+  var kept = List<Prospect>(), kept_of_group = 0
+  for rival in take replace(edit rivals, []) {
+    if kept.last()?.uses != rival.uses { kept_of_group = 0 }
+    if kept_of_group < most_apart {
+      kept.push(rival)
+      kept_of_group += 1
     } else {
-      rivals.push(rival)
+      kept[kept.size - 1].absorb(rival)
     }
   }
+
+  rivals = kept
 }

@@ -54,6 +54,10 @@ fn Letdowns.blame(edit self, mirror: Size) {
 
 fn Letdowns.are_too_many(self) -> Bool { @patience < 0 }
 
+fn Letdowns.most_blamed(self) -> Size {
+  @by_mirror.find_max_by(count => count) else panic("one was blamed")
+}
+
 // Finds chains of up to `max_mirrors` different mirrors. For each of `suns`, the brightest chain
 // there is will be among them, if it brings at least `minimum`. If several tie, the one that should
 // get the job will be, and will come before the others.
@@ -61,27 +65,62 @@ pub fn network(scene: Scene, suns: [Bearing], max_mirrors: Int, minimum: Light) 
   claim every chain in result.routes { uses_each_once(chain) }
 
   legs = chains.legs_of(scene)
-  longest = min(max_mirrors, scene.mirrors.size)
-  var watched = List<Size>()
-  var surveyed = prospects.survey(scene, legs, longest, minimum, watched)
-  var letdowns = Letdowns(scene, surveyed), routes: List<Chain> = [[]], latest = Chain()
+  var scout = Scout(scene, legs, longest: min(max_mirrors, scene.mirrors.size), minimum)
+  var routes: List<Chain> = [[]], latest = Chain()
   for sun in suns {
-    loop {
-      search = Search { scene, legs, prospects: surveyed, sunbeams: Sunbeams(scene, sun), longest }
-      latest = search.brightest(minimum, guess: latest, edit letdowns)
-      if not letdowns.are_too_many() { break }
-
-      // No step comes back to a watched mirror, so this is a new one each time.
-      watched.push(letdowns.by_mirror.find_max_by(count => count) else panic("one was blamed"))
-      surveyed = prospects.survey(scene, legs, longest, minimum, watched)
-      letdowns = Letdowns(scene, surveyed)
-    }
-
+    latest = scout.brightest(sun, guess: latest)
     if not routes.has(latest) { routes.push(latest) }
   }
 
   routes.sort_by(chain => (chain.size, chain[..]))
   Network { legs, routes }
+}
+
+// Keeps the survey from one sun to the next, and makes a new one when it misleads too often.
+data Scout {
+  scene: read Scene,
+  legs: read Legs,
+  longest: Int,
+  minimum: Light,
+  watched: List<Size>,
+  prospects: Prospects,
+  letdowns: Letdowns,
+}
+
+fn Scout.new(scene: Scene, legs: Legs, longest: Int, minimum: Light) -> Scout {
+  surveyed = prospects.survey(scene, legs, longest, minimum, watched: [])
+  letdowns = Letdowns(scene, surveyed)
+  Scout { scene, legs, longest, minimum, watched: [], prospects: surveyed, letdowns }
+}
+
+// Starts the search over with a better survey, as often as it takes to finish it.
+fn Scout.brightest(edit self, sun: Bearing, take guess: Chain) -> Chain {
+  proved require uses_each_once(guess)
+
+  claim uses_each_once(result)
+
+  var best = guess
+  loop {
+    sunbeams = Sunbeams(@scene, sun)
+    search = Search {
+      scene: @scene,
+      legs: @legs,
+      prospects: @prospects,
+      sunbeams,
+      longest: @longest,
+    }
+
+    best = search.brightest(@minimum, guess: best, edit @letdowns)
+    if not @letdowns.are_too_many() { return best }
+    @survey_again()
+  }
+}
+
+fn Scout.survey_again(edit self) {
+  // No step comes back to a watched mirror, so this is a new one each time.
+  @watched.push(@letdowns.most_blamed())
+  @prospects = prospects.survey(@scene, @legs, @longest, @minimum, @watched)
+  @letdowns = Letdowns(@scene, @prospects)
 }
 
 // Returns direct sun if no chain works. A good `guess` ends most other chains early. If it meets
@@ -128,6 +167,8 @@ fn Search.follow(self, start: Chain, arriving: Leg, edit best: Best, edit letdow
     if not start.has(next) {
       @follow(longer, step.leaving, edit best, edit letdowns)
     } else if rank == 0 {
+      // It was the likeliest step's hope that led the search to `start`, so only that one can have
+      // misled it. This also counts each wasted call of `steps` just once, as `patience` assumes.
       letdowns.blame(next)
     }
   }
