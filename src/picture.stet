@@ -7,7 +7,7 @@ import ./dashboard { panel_width }
 import ./day { Day }
 import ./film { Film }
 import ./scene { Scene }
-import ./section
+import ./section { Section }
 
 // Sizes are in pixels.
 const gutter = 24.0
@@ -17,7 +17,11 @@ const widest_stage = 780.0
 const narrowest_stage = 400.0
 const least_sky = 70.0
 const close_up_height = 240.0
-const close_up_line = 1.6431  // The main view's lines are a pixel wide.
+const main_line = 1.0
+
+// The example's close-up magnifies its main view this much, from 44.36 mm a pixel to 27. So there a
+// line covers as much of the scene in both views. Every other scene gets the same width.
+const close_up_line = 1.6431
 
 // A window onto the scene. `top_left` is in its millimetres, and `pixel` is how many make a pixel.
 data View { top_left: Vec2<F64>, pixel: F64, width: F64, height: F64 }
@@ -100,8 +104,9 @@ fn mirror_label(view: View, mirror: scene.Mirror) -> Html {
 pub fn draw(scene: Scene, planned: Day, seconds: F64, stow: Bearing? = none) -> Text {
   film = Film(planned, seconds)
   (view, room_view) = (View.of_scene(scene), View.of_room(scene))
-  (drawing, room_drawing) =
-    section.draw(scene, planned, film, stow, view.pixel, room_view.pixel * close_up_line)
+  section = Section(scene, planned, film, stow)
+  drawing = section.main_view(line: view.pixel * main_line)
+  room_drawing = section.close_up(line: room_view.pixel * close_up_line)
 
   labels = scene.mirrors.map(mirror => mirror_label(view, mirror))
   close_up = room_view.show("close-up", 0.0, 116.0, room_drawing, [])

@@ -13,16 +13,10 @@ import ./scene { Mirror, Scene }
 import ./motion
 import ./shadows
 
-// Returns a drawing for the main view and one for the close-up, which borrows the first one's
-// light. Each has its own width of line, in millimetres.
-pub fn draw(
-  scene: Scene,
-  planned: Day,
-  film: Film,
-  stow: Bearing?,
-  main_line: F64,
-  close_up_line: F64,
-) -> (Html, Html) {
+// What the two views share: the light outside the room and in it, and the way each mirror faces.
+pub type Section { scene: read Scene, outdoors: Html, indoors: Html, facings: List<Track> }
+
+pub fn Section.new(scene: Scene, planned: Day, film: Film, stow: Bearing?) -> Section {
   turns = List.filled_by(
     scene.mirrors.size,
     index => motion.turns(scene.mirrors[index].swivel, day.working_turns(planned, index), stow),
@@ -30,39 +24,45 @@ pub fn draw(
 
   facings = List.filled_by(turns.size, index => facing_of(scene.mirrors[index], turns[index], film))
   outdoors: Html = "{draw_air(scene, planned, film, turns)}{draw_beams(planned, film)}"
-  main = Look {
-    line: main_line,
-    hatching: "masonry",
-    outdoors: "<g id='outdoors'>{outdoors}</g>",
-    indoors: "<g id='indoors'>{draw_room_light(scene, planned, film)}</g>",
-  }
+  Section { scene, outdoors, indoors: draw_room_light(scene, planned, film), facings }
+}
 
-  close_up = Look {
-    line: close_up_line,
+// `line` is the width of its lines, in millimetres.
+pub fn Section.main_view(self, line: F64) -> Html {
+  @draw(Look {
+    line,
+    hatching: "masonry",
+    outdoors: "<g id='outdoors'>{@outdoors}</g>",
+    indoors: "<g id='indoors'>{@indoors}</g>",
+  })
+}
+
+// This borrows the main view's light, so it needs that in the same SVG.
+pub fn Section.close_up(self, line: F64) -> Html {
+  @draw(Look {
+    line,
     hatching: "close-masonry",
     outdoors: "<use href='#outdoors'/>",
     indoors: "<use href='#indoors'/>",
-  }
-
-  (main.draw(scene, facings), close_up.draw(scene, facings))
+  })
 }
 
 // What differs between the views: their lines, their pattern's id and their two layers of light.
 data Look { line: F64, hatching: Literal, outdoors: Html, indoors: Html }
 
-fn Look.draw(self, scene: Scene, facings: [Track]) -> Html {
+fn Section.draw(self, look: Look) -> Html {
   mirrors = List.filled_by(
-    facings.size,
-    index => draw_mirror(scene, scene.mirrors[index], facings[index], @line),
+    @facings.size,
+    index => draw_mirror(@scene, @scene.mirrors[index], @facings[index], look.line),
   )
 
-  (from, to) = (scene.window.from, scene.window.to)
+  (from, to) = (@scene.window.from, @scene.window.to)
   """
-    {@outdoors}
-    {draw_buildings(scene, @line, @hatching)}
-    <path d='{path_data([scene.room])}' fill='#07080d' stroke='#9a94a3' stroke-width='{@line.round_to(2)}'/>
-    {@indoors}
-    <path d='M{from.x} {from.y} {to.x} {to.y}' stroke='#bff3ff' stroke-width='{(@line * 2.0).round_to(2)}'/>
+    {look.outdoors}
+    {draw_buildings(@scene, look.line, look.hatching)}
+    <path d='{path_data([@scene.room])}' fill='#07080d' stroke='#9a94a3' stroke-width='{look.line.round_to(2)}'/>
+    {look.indoors}
+    <path d='M{from.x} {from.y} {to.x} {to.y}' stroke='#bff3ff' stroke-width='{(look.line * 2.0).round_to(2)}'/>
     {mirrors}
     """
 }
