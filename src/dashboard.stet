@@ -4,6 +4,7 @@ import markup
 import ./chains { Chain }
 import ./day { Day }
 import ./film { Film }
+import ./labels { Label }
 import ./scene { Scene }
 import ./spells
 import ./sun { Time }
@@ -37,22 +38,6 @@ pub fn shares(planned: Day) -> List<Share> {
 
 fn color_of(ranked: [Share], chain: Chain) -> Text {
   ranked.first_where(share => share.chain == chain)?.color else panic("every chain is ranked")
-}
-
-const isolate_start = "\u{2068}"
-const isolate_end = "\u{2069}"
-
-// A viewer would lay out a run of Hebrew or Arabic names from right to left, against the arrows.
-// Between these marks, a name goes its own way and doesn't move its neighbors.
-pub fn isolated(name: Str) -> Text {
-  if name.is_ascii() { name } else { "{isolate_start}{name}{isolate_end}" }
-}
-
-// Shrinks long text to fit the width, going by the breadth of a typical letter. The marks around
-// an isolated name take no room.
-pub fn font_size(text: Str, width: F64, usual: F64) -> F64 {
-  letters = text.char_count() - text.count(isolate_start) - text.count(isolate_end)
-  min(usual, width / (0.58 * F64(letters))).round_to(1)
 }
 
 // SVG can't animate text, so each pair of digits is a column that slides behind a slot.
@@ -92,36 +77,31 @@ pub fn sun_dial(planned: Day, film: Film) -> Html {
 // Says whether the room is lit just now, and by which chain.
 pub fn captions(scene: Scene, planned: Day, film: Film, ranked: [Share]) -> List<Html> {
   spells.of_day(planned).map(spell => {
-    what = timetable.describe(scene, spell.state, isolated)
-    (text, color) = match spell.state {
-      :lit(chain) => ("Lit: {what}", color_of(ranked, chain))
-      :night | :shade => ("Dark: {what}", Text(faint))
+    (prefix, color) = match spell.state {
+      :lit(chain) => ("Lit: ", color_of(ranked, chain))
+      :night | :shade => ("Dark: ", Text(faint))
     }
 
-    size = font_size(text, panel_width, 20.0)
+    label = Label.of_state(scene, spell.state, prefix)
+    size = label.font_size(panel_width, 20.0)
     film.during(
       spell.start,
       spell.end,
-      "<text y='20' font-size='{size}' fill='{color}'>{text}</text>",
+      "<text y='20' font-size='{size}' fill='{color}'>{label.text}</text>",
     )
   })
 }
 
 // The day's totals, and the key to the chart's colors.
 pub fn legend(scene: Scene, planned: Day, ranked: [Share]) -> Html {
-  var rows = ranked.first_items(palette.size).map(
-    share => (
-      timetable.describe(scene, :lit(share.chain), isolated),
-      share.minutes,
-      copy share.color,
-    )
-  )
+  var rows = ranked.first_items(palette.size)
+    .map(share => (Label.of_state(scene, :lit(share.chain)), share.minutes, copy share.color))
 
   if ranked.size > palette.size {
     others = ranked[palette.size..]
     rows.push(
       (
-        others.size.with_noun("other chain", "other chains"),
+        Label.plain(others.size.with_noun("other chain", "other chains")),
         others.sum(share => share.minutes),
         faint,
       )
@@ -129,11 +109,11 @@ pub fn legend(scene: Scene, planned: Day, ranked: [Share]) -> Html {
   }
 
   var lines = List<Html>()
-  for at, (name, minutes, color) in rows {
+  for at, (label, minutes, color) in rows {
     y = 46 + at * 23
     lines.push("""
       <rect y='{y - 11}' width='12' height='12' rx='3' fill='{color}'/>
-      <text x='22' y='{y}' font-size='{font_size(name, panel_width - 90.0, 14.0)}'>{name}</text>
+      <text x='22' y='{y}' font-size='{label.font_size(panel_width - 90.0, 14.0)}'>{label.text}</text>
       <text x='{panel_width}' y='{y}' font-size='14' text-anchor='end' fill='{faint}'>{minutes} min</text>
       """)
   }

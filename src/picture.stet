@@ -6,6 +6,7 @@ import ./bounds { Bounds }
 import ./dashboard { panel_width }
 import ./day { Day }
 import ./film { Film }
+import ./labels { Label }
 import ./scene { Scene }
 import ./section { Section }
 
@@ -88,7 +89,8 @@ fn View.show(self, id: Literal, x: F64, y: F64, drawing: Html, labels: [Html]) -
 
 // Each name goes behind its mirror, out of the light's way. If that's off the stage, it goes above.
 fn mirror_label(view: View, mirror: scene.Mirror) -> Html {
-  half = vec2(3.7 * F64(mirror.name.char_count()), 7.0)
+  label = Label.of_name(mirror.name)
+  half = vec2(3.7 * F64(label.letters), 7.0)
   pivot = view.place(mirror.pivot.vector())
   gap = mirror.radius / view.pixel + 8.0
   back = vec2(-mirror.normal(0).x, mirror.normal(0).y)
@@ -97,8 +99,7 @@ fn mirror_label(view: View, mirror: scene.Mirror) -> Html {
     at = vec2(max(min(pivot.x, view.width - half.x), half.x), pivot.y - gap - half.y)
   }
 
-  name = dashboard.isolated(mirror.name)
-  "<text x='{at.x.round()}' y='{at.y.round()}' dy='4' text-anchor='middle'>{name}</text>"
+  "<text x='{at.x.round()}' y='{at.y.round()}' dy='4' text-anchor='middle'>{label.text}</text>"
 }
 
 pub fn draw(scene: Scene, planned: Day, seconds: F64, stow: Bearing? = none) -> Text {
@@ -118,7 +119,7 @@ pub fn draw(scene: Scene, planned: Day, seconds: F64, stow: Bearing? = none) -> 
     <svg xmlns='http://www.w3.org/2000/svg' viewBox='0 0 {width} {height}' font-family='sans-serif' fill='#e9ecf4'>
     <title>{scene.title}</title>
     <rect width='{width}' height='{height}' fill='#0b0e18'/>
-    <text x='{gutter}' y='42' font-size='{dashboard.font_size(scene.title, inner_width, 24.0)}'>{scene.title}</text>
+    <text x='{gutter}' y='42' font-size='{Label.plain(scene.title).font_size(inner_width, 24.0)}'>{scene.title}</text>
     {view.show("stage", gutter, stage_top, drawing, labels)}
     <g transform='translate({view.width + 2.0 * gutter} {stage_top})'>
       {dashboard.clock(film)}

@@ -1,7 +1,7 @@
 // The timetable, as text.
 import unicode
 import ./angles { Bearing, Turn }
-import ./chains { Chain, Light }
+import ./chains { Light }
 import ./day { Cause, Day }
 import ./motion
 import ./scene { Scene }
@@ -16,17 +16,17 @@ pub fn report(scene: Scene, planned: Day, stow: Bearing? = none) -> Text {
   text
 }
 
-pub fn describe(scene: Scene, state: State, show_name: fn(Str) -> Text) -> Text {
-  match state {
-    :night => "night"
-    :shade => "no chain works"
-    :lit(chain) => path_of(scene, chain, show_name)
-  }
-}
+// This goes between the parts of a description.
+pub const arrow = " → "
 
-fn path_of(scene: Scene, chain: Chain, show_name: fn(Str) -> Text) -> Text {
-  if chain.is_empty() { return "direct sun" }
-  chain.map(index => show_name(scene.mirrors[index].name)).join(" → ")
+// Returns a chain's names in the light's order, or a single phrase if no mirror has the job.
+pub fn describe(scene: Scene, state: State) -> List<Text> {
+  match state {
+    :night => ["night"]
+    :shade => ["no chain works"]
+    :lit([]) => ["direct sun"]
+    :lit(chain) => chain.map(index => scene.mirrors[index].name)
+  }
 }
 
 pub fn percent(light: Light) -> Text { "{(F64(light) / 10_000.0).to_fixed(1)}%" }
@@ -57,7 +57,7 @@ fn spell_table(scene: Scene, planned: Day) -> Text {
 fn spell_row(scene: Scene, planned: Day, spell: Spell) -> List<Text> {
   from = "{Time { minutes: spell.start }}"
   to = "{Time { minutes: spell.end }}"
-  what = describe(scene, spell.state, name => name)
+  what = describe(scene, spell.state).join(arrow)
   first = planned[spell.start].duty else return [from, to, "{spell.minutes()}", "dark", "", what]
   lights = planned[spell.start..spell.end].filter_map(slot => slot.duty?.job.light).sorted()
   range = span(percent(lights[0]), percent(lights[lights.size - 1]))
